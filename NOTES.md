@@ -1,0 +1,21 @@
+# Notes
+
+## Open questions about the spec
+- **May storage hold more than the epoch?** The spec only puts the epoch there, but then a power cut
+  in the whole shop would lose reported work too. We decided that a press also saves its counts
+  before each report.
+- **Can a crash tear a save?** We assume not. A crash during a save leaves the whole old record or
+  the whole new one, as replacing a file by a rename does. Storage is never wiped or damaged.
+- **Can a press finish a garment before it may count it?** We decided that it can't: a press that's
+  off, or still saving its epoch, takes no work.
+
+## Rules that must always hold
+1. No press ever shows more garments than the shop has pressed.
+2. A press counts nothing until it has saved an epoch that it has never counted under, however
+   often it crashes during startup.
+3. A repeated or stale report adds nothing, and no report takes anything away.
+4. A higher count gets its credit, however late it comes and whichever boot it's for.
+5. A crash loses only what that press has finished since its last save. Reported work is never lost.
+6. Once messages flow again, every press shows the same total.
+
+## Other rules
