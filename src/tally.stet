@@ -1,0 +1,100 @@
+// The garment counts that a press knows of, and the rule for merging them.
+
+// One run of one press, from a start to the next crash. Each has a counter of its own.
+pub data Boot { press: Int, epoch: Int }
+
+type Count = Int where it >= 0
+
+// The highest count that's known for each boot. A report is a copy of its sender's Tally.
+pub type Tally { counts: Map<Boot, Count> }
+
+pub fn Tally.new() -> Tally {
+  claim every boot: Boot { result.count(boot) == 0 }
+  claim result.exact_total() == 0
+
+  Tally { counts: Map() }
+}
+
+// A boot that nobody has mentioned has no garments to its name.
+pub fn Tally.count(self, boot: Boot) -> Count { @counts.get(boot) else 0 }
+
+pub fn Tally.total(self) -> Int {
+  claim result == @exact_total()
+
+  @counts.values().sum()
+}
+
+pub spec fn Tally.exact_total(self) -> Int { @counts.values().sum() }
+
+// Whether this tally knows of all the work that the other does.
+pub spec fn Tally.covers(self, other: Tally) -> Bool {
+  every boot: Boot { other.count(boot) <= @count(boot) }
+}
+
+pub fn Tally.add_garment(edit self, boot: Boot) {
+  claim @count(boot) == (old self).count(boot) + 1
+  claim every other: Boot { other == boot or @count(other) == (old self).count(other) }
+  claim @exact_total() == (old self).exact_total() + 1
+
+  @counts[boot] = @count(boot) + 1
+}
+
+// Keeps the higher count for each boot, and returns how many garments were news. Epochs are never
+// compared with each other, since a press's earlier boot may still have work to be credited.
+pub fn Tally.merge(edit self, report: Tally) -> Int {
+  claim every boot: Boot {
+    @count(boot) == max((old self).count(boot), report.count(boot))
+  }
+
+  claim result >= 0 and @exact_total() == (old self).exact_total() + result
+
+  // A repeated or stale report adds nothing.
+  claim if (old self).covers(report) { result == 0 }
+
+  var added = 0
+  for boot, count in report.counts {
+    known = @count(boot)
+    if count > known {
+      @counts[boot] = count
+      added += count - known
+    }
+  }
+
+  added
+}
+
+pub proof fn covering_total_is_no_less(larger: Tally, smaller: Tally) {
+  require larger.covers(smaller)
+
+  claim smaller.exact_total() <= larger.exact_total()
+
+  prove every entry in smaller.counts.entry_list() { smaller.count(entry.key) == entry.value }
+
+  covering_sum_is_no_less(larger.counts.entry_list(), smaller.counts.entry_list())
+}
+
+// Takes one boot off the smaller side at a time, and zeroes it on the larger.
+proof fn covering_sum_is_no_less(
+  larger: [MapEntry<Boot, Count>],
+  smaller: [MapEntry<Boot, Count>],
+) {
+  require every i in 0..smaller.size {
+    every j in 0..i { smaller[j].key != smaller[i].key }
+  }
+
+  require every entry in smaller { entry.value <= (map_get(larger, entry.key) else 0) }
+
+  claim smaller.sum(entry => entry.value) <= larger.sum(entry => entry.value)
+  decreases smaller.size
+
+  if smaller.last() is some(last) {
+    rest = smaller[..smaller.size - 1]
+    zeroed = map_with_entry(larger, last.key, 0)
+    map_sum_with(larger, last.key, 0, entry => entry.value)
+    prove every entry in rest { map_get(zeroed, entry.key) == map_get(larger, entry.key) } by {
+      map_get_with(larger, last.key, 0, entry.key)
+    }
+
+    covering_sum_is_no_less(zeroed, rest)
+  }
+}
