@@ -1,0 +1,129 @@
+// A whole shop: its presses, their storage and the reports in the network. It has no clock and no
+// luck of its own. A driver picks each event, so what holds here holds for every order of events.
+import ./press { Press, Record }
+import ./tally { Boot, Tally }
+
+// Presses and reports are numbered from 1. A report is lost if it's never delivered, late if other
+// events come first, and repeated if it's delivered again.
+pub type Event =
+  | boot(press: Int)
+  | garment(press: Int)
+  | tick(press: Int)  // The report timer fires.
+  | save(press: Int)  // Storage finishes the save that's under way, and confirms it.
+  | crash(press: Int, save_lands: Bool)  // Whether a save that's under way gets to storage first.
+  | deliver(report: Int, press: Int)
+  | expire(report: Int)  // The network has no copy of the report left.
+
+pub type Outcome =
+  | starting(epoch: Int)
+  | counted
+  | not_pressed  // The press was off or starting.
+  | saving
+  | already_saving
+  | reported(report: Int, is_first: Bool)  // A boot's first report ends its startup.
+  | crashed(lost: Int)
+  | merged(added: Int)
+  | not_heard  // The press was off or starting.
+  | expired
+
+// Why an event can't happen.
+pub table Impossible | message: LogLine {
+  no_such_press      | "there's no such press"
+  no_such_report     | "that report isn't in the network"
+  already_on         | "that press is already on"
+  off                | "that press is off"
+  not_saving         | "that press isn't saving anything"
+}
+
+// One machine. `press` is its memory, which is none while it's off.
+pub data Station { stored: Record, press: Press? }
+
+pub type Shop {
+  pub readonly stations: Map<Int, Station>,
+  pub readonly pressed: Tally,  // The garments that were really pressed. No press can see this.
+  reports: Map<Int, Tally>,
+  reports_sent: Int,
+}
+
+// Every press begins switched off, with blank storage.
+pub fn Shop.new(presses: Int) -> Shop {
+  var stations = Map<Int, Station>()
+  for number in 1..=presses {
+    stations[number] = Station { stored: Record.blank(), press: none }
+  }
+
+  Shop { stations, pressed: Tally.new(), reports: Map(), reports_sent: 0 }
+}
+
+// The total that a supervisor reads at a press, or none if it's off.
+pub fn Shop.total_at(self, number: Int) -> Int? {
+  station = try @stations.get(number)
+  press = try station.press
+  press.tally.total()
+}
+
+pub fn Shop.apply(edit self, event: Event) -> Outcome {
+  match event {
+    :boot(number) => @boot(number)
+    :garment(number) => @garment(number)
+    :tick(number) => @tick(number)
+    :save(number) => @save(number)
+    :crash(number, save_lands) => @crash(number, save_lands)
+    :deliver(report, number) => @deliver(report, number)
+    :expire(report) => @expire(report)
+  }
+}
+
+fn Shop.boot(edit self, number: Int) -> Outcome {
+  edit station = @stations.get(number) else fail Impossible.no_such_press
+  if station.press is not none { fail Impossible.already_on }
+  press = Press.start(number, station.stored)
+  epoch = press.boot.epoch
+  station.press = press
+  :starting(epoch)
+}
+
+fn Shop.garment(edit self, number: Int) -> Outcome {
+  edit station = @stations.get(number) else fail Impossible.no_such_press
+  edit press = station.press else return :not_pressed
+  if not press.count_garment() { return :not_pressed }
+  @pressed.add_garment(press.boot)
+  :counted
+}
+
+fn Shop.tick(edit self, number: Int) -> Outcome {
+  edit station = @stations.get(number) else fail Impossible.no_such_press
+  edit press = station.press else fail Impossible.off
+  if press.tick() { :saving } else { :already_saving }
+}
+
+fn Shop.save(edit self, number: Int) -> Outcome {
+  edit station = @stations.get(number) else fail Impossible.no_such_press
+  edit press = station.press else fail Impossible.off
+  station.stored = press.saving else fail Impossible.not_saving
+  is_first = not press.is_ready
+  report = press.confirm_save() else panic("a save was under way")
+  @reports_sent += 1
+  @reports[@reports_sent] = report
+  :reported(@reports_sent, is_first)
+}
+
+fn Shop.crash(edit self, number: Int, save_lands: Bool) -> Outcome {
+  edit station = @stations.get(number) else fail Impossible.no_such_press
+  press = station.press.take() else fail Impossible.off
+  if save_lands and press.saving is some(record) { station.stored = record }
+  :crashed(press.tally.count(press.boot) - station.stored.tally.count(press.boot))
+}
+
+fn Shop.deliver(edit self, report_number: Int, number: Int) -> Outcome {
+  report = @reports.get(report_number) else fail Impossible.no_such_report
+  edit station = @stations.get(number) else fail Impossible.no_such_press
+  edit press = station.press else return :not_heard
+  added = press.receive(report) else return :not_heard
+  :merged(added)
+}
+
+fn Shop.expire(edit self, report_number: Int) -> Outcome {
+  if @reports.swap_remove(report_number) is none { fail Impossible.no_such_report }
+  :expired
+}
