@@ -44,9 +44,31 @@ pub type Shop {
   reports: Map<Int, Tally>,
   reports_sent: Int,
 }
+  claim every number, station in @stations { station.is_sound(number, @pressed) }
+  claim every _, report in @reports { @pressed.covers(report) }
+
+// What ties a station to the garments that were really pressed.
+spec fn Station.is_sound(self, number: Int, pressed: Tally) -> Bool {
+  pressed.covers(@stored.tally)
+    // No garment is pressed under an epoch that storage hasn't reached.
+    and (every boot: Boot {
+      if boot.press == number and boot.epoch > @stored.epoch { pressed.count(boot) == 0 }
+    })
+    and (if @press is some(press) {
+      press.boot.press == number
+        and press.boot.epoch == @stored.epoch + (if press.is_ready { 0 } else { 1 })
+        and pressed.covers(press.tally)
+        // The boot's counter has all that was ever pressed under its epoch.
+        and press.tally.count(press.boot) == pressed.count(press.boot)
+        and press.tally.covers(@stored.tally)
+        and (if press.saving is some(record) { record.tally.covers(@stored.tally) })
+    })
+}
 
 // Every press begins switched off, with blank storage.
 pub fn Shop.new(presses: Int) -> Shop {
+  claim result.pressed.exact_total() == 0
+
   var stations = Map<Int, Station>()
   for number in 1..=presses {
     stations[number] = Station { stored: Record.blank(), press: none }
@@ -57,12 +79,42 @@ pub fn Shop.new(presses: Int) -> Shop {
 
 // The total that a supervisor reads at a press, or none if it's off.
 pub fn Shop.total_at(self, number: Int) -> Int? {
+  // No press ever shows more garments than the shop has pressed.
+  claim if result is some(total) { total <= @pressed.exact_total() }
+
   station = try @stations.get(number)
   press = try station.press
+  proof tally.covering_total_is_no_less(@pressed, press.tally)
   press.tally.total()
 }
 
+// Whether a press is on, and has finished starting.
+pub fn Shop.is_running(self, number: Int) -> Bool {
+  @stations.get(number) is some(station) and station.press is some(press) and press.is_ready
+}
+
 pub fn Shop.apply(edit self, event: Event) -> Outcome {
+  // `pressed` grows by one for each garment at a running press, and by nothing else.
+  claim @pressed.exact_total() - (old @pressed).exact_total()
+    == if event is :garment(number) and (old self).is_running(number) { 1 } else { 0 }
+
+  // A press only counts under the epoch that its storage holds.
+  claim if event is :garment(number) and succeeds and result is :counted {
+    (old @stations)[number].press?.boot.epoch == (old @stations)[number].stored.epoch
+  }
+
+  // No garment has ever been pressed under a new boot's epoch.
+  claim if event is :boot(number) and succeeds {
+    @stations[number].press is some(press) and @pressed.count(press.boot) == 0
+  }
+
+  // Storage never goes back, so no two boots of a press get to run under one epoch.
+  claim every number, was in old @stations {
+    @stations.get(number) is some(now)
+      and now.stored.epoch >= was.stored.epoch
+      and now.stored.tally.covers(was.stored.tally)
+  }
+
   match event {
     :boot(number) => @boot(number)
     :garment(number) => @garment(number)
