@@ -46,6 +46,28 @@ pub type Shop {
 }
   claim every number, station in @stations { station.is_sound(number, @pressed) }
   claim every _, report in @reports { @pressed.covers(report) }
+  // Reported work is never lost: any count that has left its press is in that press's storage.
+  claim every _, report in @reports { is_durable(report, @stations) }
+  claim every _, station in @stations { station.relies_on_saved_work(@stations) }
+
+// A boot's count in the storage of the press that did the work.
+spec fn saved_count(boot: Boot, stations: Map<Int, Station>) -> Int {
+  if stations.get(boot.press) is some(owner) { owner.stored.tally.count(boot) } else { 0 }
+}
+
+spec fn is_durable(counts: Tally, stations: Map<Int, Station>) -> Bool {
+  every boot: Boot { counts.count(boot) <= saved_count(boot, stations) }
+}
+
+// Of all that a station knows, only its current boot's counter may be ahead of its owner's storage.
+spec fn Station.relies_on_saved_work(self, stations: Map<Int, Station>) -> Bool {
+  is_durable(@stored.tally, stations)
+    and (if @press is some(press) {
+      every boot: Boot {
+        boot == press.boot or press.tally.count(boot) <= saved_count(boot, stations)
+      }
+    })
+}
 
 // What ties a station to the garments that were really pressed.
 spec fn Station.is_sound(self, number: Int, pressed: Tally) -> Bool {
@@ -86,6 +108,26 @@ pub fn Shop.total_at(self, number: Int) -> Int? {
   press = try station.press
   proof tally.covering_total_is_no_less(@pressed, press.tally)
   press.tally.total()
+}
+
+// Whether a press has saved all of its own work, and has heard what each press has saved of theirs.
+pub spec fn Shop.is_up_to_date(self, number: Int) -> Bool {
+  @stations.get(number) is some(station)
+    and station.press is some(press)
+    and press.tally.count(press.boot) == station.stored.tally.count(press.boot)
+    and (every boot: Boot { press.tally.count(boot) >= saved_count(boot, @stations) })
+}
+
+// Whatever went wrong before, presses that have heard everyone's latest report show one total.
+pub proof fn up_to_date_presses_agree(shop: Shop, first: Int, second: Int) {
+  require shop.is_up_to_date(first) and shop.is_up_to_date(second)
+
+  claim shop.total_at(first) == shop.total_at(second)
+
+  if shop.stations[first].press is some(one) and shop.stations[second].press is some(other) {
+    tally.covering_total_is_no_less(one.tally, other.tally)
+    tally.covering_total_is_no_less(other.tally, one.tally)
+  }
 }
 
 // Whether a press is on, and has finished starting.
@@ -150,6 +192,10 @@ fn Shop.tick(edit self, number: Int) -> Outcome {
 }
 
 fn Shop.save(edit self, number: Int) -> Outcome {
+  claim if succeeds {
+    result is :reported(report, _) and identical(@reports[report], @stations[number].stored.tally)
+  }
+
   edit station = @stations.get(number) else fail Impossible.no_such_press
   edit press = station.press else fail Impossible.off
   station.stored = press.saving else fail Impossible.not_saving

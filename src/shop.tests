@@ -61,3 +61,123 @@ test "events that can't happen are refused" {
   expect shop.apply(each(:tick(2), :save(2), :crash(2, true))) fails :off
   expect shop.apply(each(:deliver(1, 1), :deliver(3, 1), :expire(1))) fails :no_such_report
 }
+
+type Number = Int where 1 <= it <= 3
+
+// `work` and `report` are common runs of events, which get a generated history somewhere sooner.
+type Step =
+  | boot(Number)
+  | garment(Number)
+  | tick(Number)
+  | save(Number)
+  | crash(Number, Bool)
+  | deliver(u8, Number)
+  | work(Number)
+  | report(Number)
+
+fn Step.events(self, reports_sent: Int) -> List<Event> {
+  match self {
+    :boot(number) => [:boot(number)]
+    :garment(number) => [:garment(number)]
+    :tick(number) => [:tick(number)]
+    :save(number) => [:save(number)]
+    :crash(number, save_lands) => [:crash(number, save_lands)]
+    :deliver(choice, number) => [:deliver(1 + Int(choice) % max(reports_sent, 1), number)]
+    :work(number) => [:boot(number), :save(number), :garment(number)]
+    :report(number) => [:tick(number), :save(number)]
+  }
+}
+
+// A model with no epochs or counters. Each garment has a ticket, and presses trade sets of tickets.
+type Model {
+  presses: List<ModelPress> = List.filled(3, ModelPress {}),
+  reports: List<Set<Int>> = [],
+  pressed: Int = 0,
+  lost: Int = 0,
+}
+
+type ModelPress {
+  is_on: Bool = false,
+  is_ready: Bool = false,
+  made: Set<Int> = Set(),
+  known: Set<Int> = Set(),
+  saving: Set<Int>? = none,
+  stored: Set<Int> = Set(),
+}
+
+// Does nothing for an event that can't happen.
+fn Model.apply(edit self, event: Event) {
+  match event {
+    :boot(number) => {
+      edit press = @presses[number - 1]
+      if press.is_on { return }
+      press.is_on = true
+      press.known = press.stored
+      press.saving = press.stored
+    }
+    :garment(number) => {
+      edit press = @presses[number - 1]
+      if not press.is_ready { return }
+      @pressed += 1
+      press.made.add(@pressed)
+      press.known.add(@pressed)
+    }
+    :tick(number) => {
+      edit press = @presses[number - 1]
+      if press.is_on and press.saving is none { press.saving = press.known }
+    }
+    :save(number) => {
+      edit press = @presses[number - 1]
+      press.stored = press.saving.take() else return
+      press.is_ready = true
+      @reports.push(press.stored)
+    }
+    :crash(number, save_lands) => {
+      edit press = @presses[number - 1]
+      if save_lands and press.saving is some(tickets) { press.stored = tickets }
+      @lost += press.made.difference(press.stored).size
+      press = ModelPress { stored: press.stored }
+    }
+    :deliver(report, number) => {
+      edit press = @presses[number - 1]
+      if press.is_ready and @reports.get(report - 1) is some(tickets) {
+        press.known.add_all(tickets)
+      }
+    }
+    :expire(_) => {}
+  }
+}
+
+// Switches every press on, and gets one fresh report from each to all the others.
+fn Shop.let_reports_flow(edit self) {
+  for sender in 1..=3 {
+    if @stations[sender].press is none { @play([:boot(sender)]) }
+    @play([:tick(sender), :save(sender)])  // This finishes any save that was under way.
+  }
+
+  for sender in 1..=3 {
+    @play([:tick(sender), :save(sender)])
+    for receiver in 1..=3 {
+      if receiver != sender { @play([:deliver(@reports_sent, receiver)]) }
+    }
+  }
+}
+
+test "totals match a model that tracks each garment, and agree once reports flow" (
+  bursts: List<List<Step>>,
+) {
+  var shop = Shop.new(3), model = Model {}
+  for step in bursts.flat_map(steps => steps) {
+    for event in step.events(shop.reports_sent) {
+      _ = shop.apply(event) catch _ {}  // A wrong refusal would show in the totals.
+      model.apply(event)
+      for index, press in model.presses {
+        expect shop.total_at(index + 1) == if press.is_on { some(press.known.size) } else { none }
+      }
+    }
+  }
+
+  shop.let_reports_flow()
+  expect shop.pressed.total() == model.pressed
+  for number in 1..=3 { expect shop.total_at(number) == model.pressed - model.lost }
+}
