@@ -1,0 +1,62 @@
+// Events as text, one on each line. A `#` begins a comment.
+import ./shop { Event, Outcome }
+
+pub data NotAnEvent {}
+
+NotAnEvent is Shown {
+  fn text(self) -> LogLine {
+    "expected boot P, garment P, tick P, save P, crash P [saved], deliver R to P or expire R"
+  }
+}
+
+// Returns none for a line that's blank or only a comment.
+pub fn parse(line: [u8]) -> Event? {
+  (code, _) = line.cut('#')
+  text = code.utf8() else fail NotAnEvent {}
+  match text.words().list() {
+    [] => none
+    ["boot", press] => :boot(parse_number(press))
+    ["garment", press] => :garment(parse_number(press))
+    ["tick", press] => :tick(parse_number(press))
+    ["save", press] => :save(parse_number(press))
+    ["crash", press] => :crash(parse_number(press), false)
+    ["crash", press, "saved"] => :crash(parse_number(press), true)
+    ["deliver", report, "to", press] => :deliver(parse_number(report), parse_number(press))
+    ["expire", report] => :expire(parse_number(report))
+    else => fail NotAnEvent {}
+  }
+}
+
+fn parse_number(word: Str) -> Int { word.to_int() else fail NotAnEvent {} }
+
+fn format(event: Event) -> Text {
+  match event {
+    :boot(press) => "boot {press}"
+    :garment(press) => "garment {press}"
+    :tick(press) => "tick {press}"
+    :save(press) => "save {press}"
+    :crash(press, false) => "crash {press}"
+    :crash(press, true) => "crash {press} saved"
+    :deliver(report, press) => "deliver {report} to {press}"
+    :expire(report) => "expire {report}"
+  }
+}
+
+pub fn line(event: Event, comment: Str) -> Text { "{format(event).pad_end(20)} # {comment}" }
+
+pub fn describe(outcome: Outcome) -> Text {
+  match outcome {
+    :starting(epoch) => "saving epoch {epoch}"
+    :counted => "counted"
+    :not_pressed => "not pressed, since the press isn't running"
+    :saving => "saving its counts"
+    :already_saving => "already saving"
+    :reported(report, true) => "running, and sends report {report}"
+    :reported(report, false) => "sends report {report}"
+    :crashed(lost) => "loses {lost} unsaved"
+    :merged(0) => "adds nothing"
+    :merged(added) => "adds {added}"
+    :not_heard => "not heard, since the press isn't running"
+    :expired => "gone from the network"
+  }
+}

@@ -1,0 +1,12 @@
+test "a printed event reads back the same" (event: Event, outcome: Outcome) {
+  expect parse(line(event, describe(outcome))) == event
+}
+
+expect parse(each("", " \t", "# boot 1")) is none
+expect parse(" deliver  3\tto 2# late") == some(:deliver(3, 2))
+
+expect parse(
+  each("boot", "boot one", "boot 1 2", "deliver 3 2", "tick 99999999999999999999")
+) fails NotAnEvent {}
+
+expect parse([0xff]) fails NotAnEvent {}

@@ -1,0 +1,53 @@
+// What a run comes to: each press's work, and the total that it shows.
+import unicode
+import ./shop { Shop, Station }
+import ./tally { Boot, Tally }
+
+pub data Work { pressed: Int, lost: Int }
+
+// The garments that a press has finished, and how many of them its crashes made it forget.
+fn work_at(shop: Shop, number: Int) -> Work {
+  station = shop.stations[number]
+  pressed = own_garments(shop.pressed, number, station)
+  remembered = match station.press {
+    some(press) => own_garments(press.tally, number, station)
+    none => own_garments(station.stored.tally, number, station)
+  }
+
+  Work { pressed, lost: pressed - remembered }
+}
+
+fn own_garments(counts: Tally, press: Int, station: Station) -> Int {
+  var garments = 0
+  for epoch in 1..=station.stored.epoch { garments += counts.count(Boot { press, epoch }) }
+  garments
+}
+
+pub fn all_work(shop: Shop) -> Work {
+  lost = shop.stations.keys().sum(number => work_at(shop, number).lost)
+  Work { pressed: shop.pressed.total(), lost }
+}
+
+// The total that every press shows, or none if they differ or one is off.
+pub fn agreed_total(shop: Shop) -> Int? {
+  total = try shop.total_at(1)
+  if shop.stations.all((number, _) => shop.total_at(number) == total) { total } else { none }
+}
+
+pub fn format(shop: Shop) -> Text {
+  var rows: List<List<Text>> = [["press", "epoch", "pressed", "lost", "shows"]]
+  for number, station in shop.stations {
+    work = work_at(shop, number)
+    shown = shop.total_at(number).map(total => "{total}") else "off"
+    rows.push(["{number}", "{station.stored.epoch}", "{work.pressed}", "{work.lost}", shown])
+  }
+
+  verdict = match agreed_total(shop) {
+    some(total) => "Every press shows {total}."
+    none => "Not every press shows the same total."
+  }
+
+  all = all_work(shop)
+  unicode.format_table(rows, [:right; 5])
+    + "\nGarments: {all.pressed} pressed, {all.lost} lost in crashes.\n{verdict}"
+}
