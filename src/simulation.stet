@@ -1,0 +1,169 @@
+// Drives a shop through one shift, with garments, crashes and network faults drawn from a seed.
+// When the shift ends, so do the work, the crashes and the loss of messages.
+import random { Rng }
+import ./network { Delay, Faults, Network, Percent }
+import ./shop { Event, Outcome, Shop }
+
+data Span { shortest: Duration, longest: Duration }
+
+const garment_time = Span { shortest: 5s, longest: 25s }
+const save_time = Span { shortest: 10ms, longest: 500ms }
+const downtime = Span { shortest: 5s, longest: 1m }
+
+// Startup is so brief that an ordinary crash would hardly ever hit it, so these come on top.
+const startup_crash_chance = 0.25
+
+pub type PressCount = Int where it >= 1, "has to be at least 1"
+pub type Period = Duration where it > 0s, "has to be longer than 0s"
+pub type CrashRate = Int where it >= 0, "can't be negative"
+
+pub data Plan {
+  presses: PressCount = 3,     // how many presses the shop has
+  seed: u64 = 1,               // the same seed gives the same run
+  shift: Period = 8h,          // how long the presses work
+  report_every: Period = 30s,  // how often a press saves its counts and reports them
+  crashes: CrashRate = 2,      // about how often a running press crashes in an hour
+  loss: Percent = 20,          // the percentage of messages that are lost during the shift
+  repeat: Percent = 10,        // the percentage of the others that arrive twice
+  max_delay: Delay = 2m,       // the longest that a message takes
+}
+
+// An event that has happened, and when, counted from the start of the shift.
+pub data Step { at: Duration, event: Event, outcome: Outcome }
+
+// Events that are due together happen in the order that they were scheduled.
+data Scheduled { at: Duration, order: Int, event: Event }
+
+fn is_sooner(a: Scheduled, b: Scheduled) -> Bool { (a.at, a.order) < (b.at, b.order) }
+
+pub type Simulation {
+  pub readonly shop: Shop,
+  pub readonly network: Network,
+  pub readonly crashes: Int = 0,
+  pub readonly startup_crashes: Int = 0,
+  plan: Plan,
+  rng: Rng,
+  agenda: Heap<Scheduled> = Heap(),
+  events_scheduled: Int = 0,
+  now: Duration = 0s,
+  last_change: Duration = 0s,  // When any press's display last changed.
+}
+
+pub fn Simulation.new(plan: Plan) -> Simulation {
+  faults = Faults { loss: plan.loss, repeat: plan.repeat, max_delay: plan.max_delay }
+
+  // The network has a stream of its own, so that its faults don't alter the work or the crashes.
+  var simulation = Simulation {
+    shop: Shop.new(plan.presses),
+    network: Network.new(faults, random.stream(plan.seed, 1)),
+    plan,
+    rng: random.stream(plan.seed, 0),
+  }
+
+  for press in 1..=plan.presses { simulation.schedule(0s, :boot(press)) }
+  simulation
+}
+
+// Runs the next event. Returns none once the last report has left the network.
+pub fn Simulation.step(edit self) -> Step? {
+  Scheduled { at, event, .. } = try @agenda.pop(is_sooner)
+  @now = at
+  if event is :crash(press, _) {
+    @crashes += 1
+    if not @shop.is_running(press) { @startup_crashes += 1 }
+  }
+
+  outcome = @shop.apply(event) catch _ { panic("an impossible event was scheduled") }
+  if changes_a_display(outcome) { @last_change = at }
+  @follow_up(event, outcome)
+  Step { at, event, outcome }
+}
+
+// How long the totals went on changing after the shift.
+pub fn Simulation.settling_time(self) -> Duration { max(@last_change - @plan.shift, 0s) }
+
+fn changes_a_display(outcome: Outcome) -> Bool {
+  match outcome {
+    :starting(_) | :counted | :crashed(_) => true
+    :merged(added) => added > 0
+    :not_pressed | :saving | :already_saving | :reported(_, _) | :not_heard | :expired => false
+  }
+}
+
+fn Simulation.follow_up(edit self, event: Event, outcome: Outcome) {
+  match event {
+    :boot(press) => @after_boot(press)
+    :garment(press) => @schedule_garment(press)
+    :tick(press) => {
+      if outcome is :saving { @schedule(@draw(save_time), :save(press)) }
+
+      // A real press would tick forever. The run only needs one report after all are back up.
+      all_running_by = @plan.shift + downtime.longest + save_time.longest
+      if @now < all_running_by { @schedule(@plan.report_every, :tick(press)) }
+    }
+    :save(press) => {
+      :reported(report, is_first) = outcome else panic("every save ends in a report")
+      @broadcast(report, press)
+      if is_first {
+        @schedule_garment(press)
+        @schedule(@plan.report_every, :tick(press))
+      }
+    }
+    :crash(press, _) => {
+      @agenda.retain(scheduled => not is_canceled_by_crash(scheduled.event, press), is_sooner)
+      @schedule(@draw(downtime), :boot(press))
+    }
+    :deliver(_, _) | :expire(_) => {}
+  }
+}
+
+// Schedules the save of the new epoch, and the crash that will end this boot.
+fn Simulation.after_boot(edit self, press: Int) {
+  startup = @draw(save_time)
+  @schedule(startup, :save(press))
+  if @plan.crashes == 0 { return }
+
+  longest = if @rng.chance(startup_crash_chance) { startup } else { 2h / @plan.crashes }
+  uptime = @draw(Span { shortest: 0s, longest })
+  @schedule_in_shift(uptime, :crash(press, @rng.chance(0.5)))
+}
+
+// A press's work, timer and save die with it. Reports that are in the network carry on.
+fn is_canceled_by_crash(event: Event, crashed: Int) -> Bool {
+  match event {
+    :garment(press) | :tick(press) | :save(press) => press == crashed
+    :boot(_) | :crash(_, _) | :deliver(_, _) | :expire(_) => false
+  }
+}
+
+fn Simulation.broadcast(edit self, report: Int, sender: Int) {
+  if @now >= @plan.shift { @network.heal() }
+
+  var longest_delay = 0s
+  for receiver in 1..=@plan.presses {
+    if receiver == sender { continue }
+    for delay in @network.send() {
+      @schedule(delay, :deliver(report, receiver))
+      longest_delay = max(longest_delay, delay)
+    }
+  }
+
+  @schedule(longest_delay, :expire(report))
+}
+
+fn Simulation.schedule_garment(edit self, press: Int) {
+  @schedule_in_shift(@draw(garment_time), :garment(press))
+}
+
+fn Simulation.schedule_in_shift(edit self, wait: Duration, event: Event) {
+  if @now + wait < @plan.shift { @schedule(wait, event) }
+}
+
+fn Simulation.schedule(edit self, wait: Duration, event: Event) {
+  @agenda.push(Scheduled { at: @now + wait, order: @events_scheduled, event }, is_sooner)
+  @events_scheduled += 1
+}
+
+fn Simulation.draw(edit self, span: Span) -> Duration {
+  @rng.between(span.shortest.micros(), span.longest.micros()) * 1us
+}
