@@ -3,13 +3,14 @@ import cli
 import io
 import ./script
 import ./shop { Impossible, Shop }
+import ./simulation { Plan, PressCount, Simulation }
 import ./summary
 
 // Runs laundry presses that share their garment counts over a faulty, simulated network.
 type Command =
-  | play(Play)  // run a script of events, and print what each one does
-
-type PressCount = Size where it >= 1, "has to be at least 1"
+  | simulate(Plan)  // run a shift with random faults, and print how it ends
+  | trace(Plan)     // print every event of that shift, as a script
+  | play(Play)      // run a script of events, and print what each one does
 
 data Play {
   script: cli.File?,        // the events, one on each line (default: standard input)
@@ -18,6 +19,37 @@ data Play {
 
 Command is cli.Cli
 Play is cli.Cli { script as "SCRIPT" }
+
+// Exits with 1 if the presses don't end on the right total, which only a bug could cause.
+fn simulate_shift(plan: Plan) -> u8 {
+  var run = Simulation.new(plan)
+  while run.step() is not none {}
+  Console.print("{summary.format_faults(run)}\n\n{summary.format(run.shop)}")
+
+  work = summary.all_work(run.shop)
+  if summary.agreed_total(run.shop) != work.pressed - work.lost {
+    return io.report(1, "presses: every press should show {work.pressed - work.lost}")
+  }
+
+  Console.print("The totals settled {run.settling_time().round_up(1s)} after the shift.")
+  0
+}
+
+fn trace_shift(plan: Plan) -> u8 {
+  var run = Simulation.new(plan)
+  while run.step() is some(step) {
+    Console.print(script.line(step.event, "{clock_time(step.at)} {script.describe(step.outcome)}"))
+  }
+
+  0
+}
+
+fn clock_time(elapsed: Duration) -> Text {
+  minutes = (elapsed % 1h) / 1m
+  seconds = (elapsed % 1m) / 1s
+  ms = (elapsed % 1s) / 1ms
+  "{elapsed / 1h}:{minutes.zero_pad(2)}:{seconds.zero_pad(2)}.{ms.zero_pad(3)}"
+}
 
 fn play(options: Play) -> u8 {
   var laundry = Shop.new(options.presses), line_number = 0
@@ -42,6 +74,8 @@ fn play(options: Play) -> u8 {
 fn main() -> u8 {
   command = cli.read<Command>("presses") catch e { return cli.report(e) }
   match command {
+    :simulate(plan) => simulate_shift(plan)
+    :trace(plan) => trace_shift(plan)
     :play(options) => play(options)
   }
 }

@@ -74,3 +74,33 @@ test "a bad script is refused, with the number of its line" with scenarios {
     expect run_command("play missing") == refusal("\"missing\": no such file or folder")
   })
 }
+
+expect clock_time(25h + 2m + 3s + 45ms) == "25:02:03.045"
+
+test "playing a shift's trace ends as the shift does" with scenarios {
+  options = "--seed {each(1..=3)} --shift 5m --crashes 30"
+  with_command(() => {
+    simulated = run_command("simulate {options}")
+    played = run_command("play", input: run_command("trace {options}").stdout)
+    expect simulated.exit_code == 0 and played.exit_code == 0
+
+    (_, some(ending)) = played.stdout.cut_text("\n\n") else panic("no summary was printed")
+    expect ending.contains("Every press shows") and simulated.stdout.contains(ending)
+  })
+}
+
+test "an option that's out of range is refused by name" with scenarios {
+  (option, value) = each(
+    ("--presses", "0"),
+    ("--shift", "0s"),
+    ("--report-every", "0s"),
+    ("--crashes", "-1"),
+    ("--loss", "101"),
+    ("--repeat", "-1"),
+    ("--max-delay", "-1s"),
+  )
+  with_command(() => {
+    run = run_command("simulate {option}={value}")
+    expect run.exit_code == 2 and run.stdout == "" and run.stderr.contains(option)
+  })
+}

@@ -1,5 +1,6 @@
 // Drives a shop through one shift, with garments, crashes and network faults drawn from a seed.
 // When the shift ends, so do the work, the crashes and the loss of messages.
+import cli
 import random { Rng }
 import ./network { Delay, Faults, Network, Percent }
 import ./shop { Event, Outcome, Shop }
@@ -27,6 +28,8 @@ pub data Plan {
   repeat: Percent = 10,        // the percentage of the others that arrive twice
   max_delay: Delay = 2m,       // the longest that a message takes
 }
+
+Plan is cli.Cli
 
 // An event that has happened, and when, counted from the start of the shift.
 pub data Step { at: Duration, event: Event, outcome: Outcome }

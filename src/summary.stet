@@ -1,6 +1,7 @@
 // What a run comes to: each press's work, and the total that it shows.
 import unicode
 import ./shop { Shop, Station }
+import ./simulation { Simulation }
 import ./tally { Boot, Tally }
 
 pub data Work { pressed: Int, lost: Int }
@@ -50,4 +51,10 @@ pub fn format(shop: Shop) -> Text {
   all = all_work(shop)
   unicode.format_table(rows, [:right; 5])
     + "\nGarments: {all.pressed} pressed, {all.lost} lost in crashes.\n{verdict}"
+}
+
+pub fn format_faults(run: Simulation) -> Text {
+  traffic = run.network.traffic
+  "Messages: {traffic.sent} sent, {traffic.lost} lost, {traffic.repeated} repeated.\n"
+    + "Crashes: {run.crashes}, including {run.startup_crashes} during startup."
 }
