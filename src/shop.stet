@@ -192,8 +192,13 @@ fn Shop.tick(edit self, number: Int) -> Outcome {
 }
 
 fn Shop.save(edit self, number: Int) -> Outcome {
+  // Storage gets the record that the press asked for, and the report says exactly the same.
   claim if succeeds {
-    result is :reported(report, _) and identical(@reports[report], @stations[number].stored.tally)
+    (old @stations)[number].press is some(press)
+      and press.saving is some(record)
+      and identical(@stations[number].stored, record)
+      and result is :reported(report, _)
+      and identical(@reports[report], record.tally)
   }
 
   edit station = @stations.get(number) else fail Impossible.no_such_press
@@ -214,6 +219,11 @@ fn Shop.crash(edit self, number: Int, save_lands: Bool) -> Outcome {
 }
 
 fn Shop.deliver(edit self, report_number: Int, number: Int) -> Outcome {
+  // A running press comes away knowing all that the report says.
+  claim if (old self).is_running(number) and (old @reports).get(report_number) is some(sent) {
+    @stations[number].press is some(receiver) and receiver.tally.covers(sent)
+  }
+
   report = @reports.get(report_number) else fail Impossible.no_such_report
   edit station = @stations.get(number) else fail Impossible.no_such_press
   edit press = station.press else return :not_heard
