@@ -1,0 +1,18 @@
+#!/bin/sh
+# Runs the built program through whole shifts, which are too long for the ordinary tests.
+set -e
+
+# `simulate` exits with 1 unless every press ends on the garments pressed, less those lost.
+"$PROGRAM" simulate --presses 25 > large
+grep -q '^Every press shows [1-9]' large
+"$PROGRAM" simulate --shift 168h --loss 100 > long
+grep -q '^Every press shows [1-9]' long
+
+# Count the garments and losses in a trace, and compare both commands' totals with that.
+options='--presses 5 --seed 7 --crashes 20 --loss 60 --repeat 50 --max-delay 10m'
+"$PROGRAM" trace $options > events
+total=$(awk '$1 == "garment" { n++ } $1 == "crash" { n -= $(NF - 1) } END { print n }' events)
+"$PROGRAM" simulate $options > simulated
+grep -Fqx "Every press shows $total." simulated
+"$PROGRAM" play events --presses 5 > played
+grep -Fqx "Every press shows $total." played
