@@ -19,3 +19,10 @@
 6. Once messages flow again, every press shows the same total.
 
 ## Other rules
+- A press that's off or starting ignores reports. While it starts, it shows its saved total.
+- Epochs start at 1. One whose save never landed is picked again, since it was never used.
+- A press's display includes its own unsaved garments, so its crash can lower that display. It
+  never lowers another's.
+- A script stops with exit code 2 at a line that isn't an event, or at an event that can't happen,
+  such as booting a press that's on. It may end with presses that disagree, and still exit with 0.
+- Simulated time stops advancing after about 36,000 years. Later events still happen.
