@@ -68,8 +68,6 @@ pub proof fn covering_total_is_no_less(larger: Tally, smaller: Tally) {
 
   claim smaller.exact_total() <= larger.exact_total()
 
-  prove every entry in smaller.counts.entry_list() { smaller.count(entry.key) == entry.value }
-
   covering_sum_is_no_less(larger.counts.entry_list(), smaller.counts.entry_list())
 }
 
@@ -90,10 +88,6 @@ proof fn covering_sum_is_no_less(
   if smaller.last() is some(last) {
     rest = smaller[..smaller.size - 1]
     zeroed = map_with_entry(larger, last.key, 0)
-    map_sum_with(larger, last.key, 0, entry => entry.value)
-    prove every entry in rest { map_get(zeroed, entry.key) == map_get(larger, entry.key) } by {
-      map_get_with(larger, last.key, 0, entry.key)
-    }
 
     covering_sum_is_no_less(zeroed, rest)
   }
