@@ -1,11 +1,16 @@
+import ./network { Traffic }
 import ./summary
 
+// A simulation that has ended, and all that happened in it.
+data Shift { simulation: Simulation, steps: List<Step> }
+
 // Runs a shift, and checks the shop's rules against what its events add up to.
-fn check_shift(plan: Plan) -> Simulation {
-  var simulation = Simulation.new(plan), pressed = 0, lost = 0
+fn check_shift(plan: Plan) -> Shift {
+  var simulation = Simulation.new(plan), steps = List<Step>(), pressed = 0, lost = 0
   var garment_times = Map<Int, List<Duration>>()  // For each press's current boot.
   var epochs_run = Set<(Int, Int)>()
   while simulation.step() is some(step) {
+    steps.push(step)
     match (step.event, step.outcome) {
       (:boot(press), _) => garment_times[press] = []
       (:save(press), :reported(_, true)) => {
@@ -35,7 +40,62 @@ fn check_shift(plan: Plan) -> Simulation {
   for press in 1..=plan.presses { expect simulation.shop.total_at(press) == pressed - lost }
   expect summary.all_work(simulation.shop) == summary.Work { pressed, lost }
   expect simulation.settling_time() <= 61s + plan.report_every + plan.max_delay
-  simulation
+
+  shift = Shift { simulation, steps }
+  shift.check_messages(plan)
+  shift
+}
+
+// One report on its way to one press, with the delay of each copy that arrived.
+data Message { sent_at: Duration, delays: List<Duration> = [] }
+
+// Works from the events alone, so it shows what happened, and not what the network meant to do.
+fn Shift.messages(self) -> List<Message> {
+  var messages = Map<(Int, Int), Message>()  // By report and receiver.
+  for step in @steps {
+    match (step.event, step.outcome) {
+      (:save(sender), :reported(report, _)) => for receiver in 1..=@simulation.plan.presses {
+        if receiver != sender { messages[(report, receiver)] = Message { sent_at: step.at } }
+      }
+      (:deliver(report, receiver), _) => {
+        edit message = messages.get((report, receiver)) else panic("nobody sent that message")
+        message.delays.push(step.at - message.sent_at)
+      }
+      else => {}
+    }
+  }
+
+  messages.values()
+}
+
+fn Shift.check_messages(self, plan: Plan) {
+  messages = @messages()
+  expect @simulation.network.traffic == Traffic {
+    sent: messages.size,
+    lost: messages.count(message => message.delays.is_empty()),
+    repeated: messages.count(message => message.delays.size == 2),
+  }
+
+  for message in messages {
+    expect message.delays.all(delay => 0s <= delay <= plan.max_delay)
+
+    // Loss stops just as the shift ends, and repeats don't.
+    loss = if message.sent_at < plan.shift { plan.loss } else { 0 }
+    match message.delays.size {
+      0 => expect loss > 0
+      1 => expect loss < 100 and plan.repeat < 100
+      copies => expect copies == 2 and loss < 100 and plan.repeat > 0
+    }
+  }
+
+  // The network keeps no report for good.
+  expect @steps.count(step => step.event is :expire(_))
+    == @steps.count(step => step.event is :save(_))
+}
+
+// Whether `part` is within three points of that percentage of `whole`.
+fn is_about(percent: Percent, part: Int, whole: Int) -> Bool {
+  whole > 0 and (100 * part - percent * whole).abs() <= 3 * whole
 }
 
 type FewPresses = Int where 1 <= it <= 4
@@ -64,7 +124,7 @@ test "the rules hold at the extremes" {
 }
 
 test "an ordinary shift has every kind of fault" {
-  simulation = check_shift(Plan {})
+  simulation = check_shift(Plan {}).simulation
   expect 0 < simulation.startup_crashes < simulation.crashes
   expect simulation.network.traffic.lost > 0 and simulation.network.traffic.repeated > 0
   expect summary.all_work(simulation.shop).lost > 0
@@ -74,5 +134,59 @@ test "the network's faults never change the final total" (seed: u64) {
   plan = Plan { seed, shift: 5m, crashes: 30 }
   perfect = check_shift(Plan { ..plan, loss: 0, repeat: 0, max_delay: 0s })
   dead = check_shift(Plan { ..plan, loss: 100, repeat: 100 })
-  expect perfect.shop.total_at(1) == dead.shop.total_at(1)
+  expect perfect.simulation.shop.total_at(1) == dead.simulation.shop.total_at(1)
+}
+
+test "a shift's messages are lost, repeated and delayed as much as its plan says" {
+  (loss, repeat, max_delay) = each((20, 10, 2m), (50, 70, 10m))
+  messages = check_shift(Plan { loss, repeat, max_delay }).messages()
+  arrived = messages.filter(message => not message.delays.is_empty())
+  repeated = arrived.filter(message => message.delays.size == 2)
+  expect is_about(loss, messages.size - arrived.size, messages.size)
+  expect is_about(repeat, repeated.size, arrived.size)
+  expect repeated.all(message => message.delays[0] < message.delays[1])
+
+  // The delays are spread evenly, up to the longest.
+  delays = arrived.flat_map(message => message.delays)
+  for percent in [10, 50, 90] {
+    expect is_about(percent, delays.count(delay => delay < max_delay * percent / 100), delays.size)
+  }
+}
+
+test "messages are still delayed after the shift" {
+  messages = check_shift(Plan { shift: 1us, max_delay: 1h }).messages()
+  expect messages.any(message => message.delays.any(delay => delay > 30m))
+}
+
+// The deliveries that make merging hard. A shift without them would test very little.
+type Delivery = repeat | overtaken | credit_for_an_earlier_boot | missed_by_a_stopped_press
+
+test "an ordinary shift has every awkward kind of delivery" {
+  var senders = Map<Int, Int>(), first_of_boot = Map<Int, Int>()  // By report, and by press.
+  var heard = Map<(Int, Int), Set<Int>>()  // The reports, by sender and receiver, since it booted.
+  var seen = Set<Delivery>()
+  for step in check_shift(Plan {}).steps {
+    match (step.event, step.outcome) {
+      (:boot(press), _) => heard.retain(((_, receiver), _) => receiver != press)
+      (:save(press), :reported(report, is_first)) => {
+        senders[report] = press
+        if is_first { first_of_boot[press] = report }
+      }
+      (:deliver(_, _), :not_heard) => seen.add(:missed_by_a_stopped_press)
+      (:deliver(report, receiver), :merged(added)) => {
+        sender = senders[report]
+        edit earlier = heard.get_or_insert((sender, receiver), Set())
+        if earlier.any(other => other >= report) {
+          expect added == 0
+          seen.add(if earlier.has(report) { :repeat } else { :overtaken })
+        }
+
+        if added > 0 and report < first_of_boot[sender] { seen.add(:credit_for_an_earlier_boot) }
+        earlier.add(report)
+      }
+      else => {}
+    }
+  }
+
+  for kind in Delivery.all { expect seen.has(kind) }
 }
