@@ -43,7 +43,98 @@ fn check_shift(plan: Plan) -> Shift {
 
   shift = Shift { simulation, steps }
   shift.check_messages(plan)
+  shift.check_schedule(plan)
+  shift.check_crashes()
   shift
+}
+
+// When a press last did each thing, or none if it hasn't since it crashed.
+data Timers {
+  crash: Duration? = none,
+  save_began: Duration? = none,
+  garment: Duration? = none,
+  tick: Duration? = none,
+}
+
+fn Step.comes_after(self, earlier: Duration?, shortest: Duration, longest: Duration) -> Bool {
+  earlier is some(at) and at + shortest <= @at <= at + longest
+}
+
+// The times are README.md's, and not the simulation's constants.
+fn Shift.check_schedule(self, plan: Plan) {
+  var presses = List.filled(plan.presses, Timers {})
+  expect @steps.map(step => step.at).is_sorted()
+  for step in @steps {
+    match step.event {
+      :boot(press) => {
+        crash = presses[press - 1].crash
+        expect if crash is none { step.at == 0s } else { step.comes_after(crash, 5s, 60s) }
+        presses[press - 1] = Timers { save_began: step.at }
+      }
+      :garment(press) => {
+        edit last = presses[press - 1]
+        expect step.at < plan.shift and step.comes_after(last.garment, 5s, 25s)
+        last.garment = step.at
+      }
+      :tick(press) => {
+        edit last = presses[press - 1]
+        expect step.comes_after(last.tick, plan.report_every, plan.report_every)
+        last.tick = step.at
+        if last.save_began is none { last.save_began = step.at }
+      }
+      :save(press) => {
+        edit last = presses[press - 1]
+        expect step.comes_after(last.save_began.take(), 0s, 500ms)
+        if last.tick is none { last = Timers { garment: step.at, tick: step.at } }
+      }
+      :crash(press, _) => {
+        expect step.at < plan.shift and plan.crashes > 0
+        presses[press - 1] = Timers { crash: step.at }
+      }
+      :deliver(_, _) | :expire(_) => {}
+    }
+  }
+
+  // Every press ends up running, and works until the shift is over.
+  for last in presses {
+    expect last.save_began is none and last.garment is some(at) and at + 25s >= plan.shift
+  }
+}
+
+// `save_landed` is what storage showed afterward, or none if no save was under way.
+data Crash { during_startup: Bool, save_landed: Bool? }
+
+// Replays the shift, to see each press's storage on both sides of its crashes.
+fn Shift.crashes(self) -> List<Crash> {
+  var replay = Shop.new(@simulation.plan.presses), crashes = List<Crash>()
+  for step in @steps {
+    :crash(number, _) = step.event else {
+      expect replay.apply(step.event) == step.outcome
+      continue
+    }
+
+    before = replay.stations[number]
+    press = before.press else panic("only a press that's on can crash")
+    expect replay.apply(step.event) == step.outcome
+
+    // A save of what storage already holds would look the same either way.
+    is_saving = press.saving is some(record) and record != before.stored
+    save_landed = if is_saving {
+      some(replay.stations[number].stored != before.stored)
+    } else {
+      none
+    }
+
+    crashes.push(Crash { during_startup: not press.is_ready, save_landed })
+  }
+
+  crashes
+}
+
+fn Shift.check_crashes(self) {
+  crashes = @crashes()
+  expect @simulation.crashes == crashes.size
+  expect @simulation.startup_crashes == crashes.count(crash => crash.during_startup)
 }
 
 // One report on its way to one press, with the delay of each copy that arrived.
@@ -189,4 +280,32 @@ test "an ordinary shift has every awkward kind of delivery" {
   }
 
   for kind in Delivery.all { expect seen.has(kind) }
+}
+
+test "a crash may land a save or lose it, both during startup and after" {
+  // With reports this frequent, a running press is often in the middle of a save.
+  crashes = check_shift(Plan { presses: 1, shift: 2h, report_every: 500ms, crashes: 200 }).crashes()
+  for during_startup in [false, true] {
+    for save_landed in [false, true] { expect crashes.has(Crash { during_startup, save_landed }) }
+  }
+}
+
+test "presses crash about as often as the plan says, and one boot in four crashes during startup" {
+  rate = each(120, 240)
+  shift = check_shift(Plan { presses: 1, shift: 24h, report_every: 1h, crashes: rate })
+  var boots = 0, running_since: Duration? = none, running_time = 0s
+  for step in shift.steps {
+    match step.outcome {
+      :starting(_) => boots += 1
+      :reported(_, true) => running_since = step.at
+      :crashed(_) => running_time += step.at - (running_since.take() else step.at)
+      else => {}
+    }
+  }
+
+  Simulation { crashes, startup_crashes, .. } = shift.simulation
+  expect is_about(25, startup_crashes, boots)
+
+  expected = running_time * rate / 1h
+  expect expected * 9 / 10 <= crashes - startup_crashes <= expected * 11 / 10
 }
