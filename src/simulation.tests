@@ -9,6 +9,7 @@ fn check_shift(plan: Plan) -> Shift {
   var simulation = Simulation.new(plan), steps = List<Step>(), pressed = 0, lost = 0
   var garment_times = Map<Int, List<Duration>>()  // For each press's current boot.
   var epochs_run = Set<(Int, Int)>()
+  var displays = List<Int?>(), last_change = 0s
   while simulation.step() is some(step) {
     steps.push(step)
     match (step.event, step.outcome) {
@@ -32,13 +33,15 @@ fn check_shift(plan: Plan) -> Shift {
       else => {}
     }
 
-    for press in 1..=plan.presses {
-      if simulation.shop.total_at(press) is some(total) { expect total <= pressed - lost }
-    }
+    shown = List.filled_by(plan.presses, index => simulation.shop.total_at(index + 1))
+    expect shown.all(total => (total else 0) <= pressed - lost)
+    if shown != displays { last_change = step.at }
+    displays = shown
   }
 
   for press in 1..=plan.presses { expect simulation.shop.total_at(press) == pressed - lost }
   expect summary.all_work(simulation.shop) == summary.Work { pressed, lost }
+  expect simulation.settling_time() == max(last_change - plan.shift, 0s)
   expect simulation.settling_time() <= 61s + plan.report_every + plan.max_delay
 
   shift = Shift { simulation, steps }
@@ -308,4 +311,18 @@ test "presses crash about as often as the plan says, and one boot in four crashe
 
   expected = running_time * rate / 1h
   expect expected * 9 / 10 <= crashes - startup_crashes <= expected * 11 / 10
+}
+
+test "a lone press settles when it comes back on, or at once if it never went off" {
+  expect check_shift(Plan { presses: 1, shift: 1m, crashes: 0 }).simulation.settling_time() == 0s
+
+  // It crashes as it boots, and stays off for longer than the shift.
+  plan = Plan { presses: 1, shift: 1s, crashes: Int.max_value() }
+  expect check_shift(plan).simulation.settling_time() >= 4s
+}
+
+test "events still happen, and the presses agree, once simulated time has run out" {
+  forever = Duration.from_ms(Int.max_value())
+  (report_every, max_delay) = each((forever, 0s), (30s, forever), (forever, forever))
+  _ = check_shift(Plan { shift: 2m, report_every, max_delay, crashes: 30, repeat: 100 })
 }
