@@ -20,10 +20,14 @@ data Play {
 Command is cli.Cli
 Play is cli.Cli { script as "SCRIPT" }
 
-// Exits with 1 if the presses don't end on the right total, which only a bug could cause.
 fn simulate_shift(plan: Plan) -> u8 {
   var run = Simulation.new(plan)
   while run.step() is not none {}
+  print_ending(run)
+}
+
+// Exits with 1 if the presses don't end on the right total, which only a bug could cause.
+fn print_ending(run: Simulation) -> u8 {
   Console.print("{summary.format_faults(run)}\n\n{summary.format(run.shop)}")
 
   work = summary.all_work(run.shop)

@@ -66,12 +66,119 @@ test "a script may end with presses that differ or are off" with scenarios {
   })
 }
 
+test "presses only agree if all are on, and show one total" with scenarios {
+  input = each("", "boot 1", "boot 2", "boot 1\nboot 2\nsave 2\ngarment 2")
+  with_command(() => {
+    run = run_command("play --presses 2", input: input)
+    expect run.exit_code == 0 and run.stdout.ends_with("\nNot every press shows the same total.\n")
+  })
+}
+
 test "a bad script is refused, with the number of its line" with scenarios {
   with_command(() => {
     expect run_command("play", input: "\n# Hello\nboot 4")
       == refusal("line 3: there's no such press")
     expect run_command("play", input: "iron 1") == refusal("line 1: {script.NotAnEvent {}}")
     expect run_command("play missing") == refusal("\"missing\": no such file or folder")
+  })
+}
+
+test "a script stops at an event that can't happen, and says why" with scenarios {
+  (event, why) = each(
+    ("boot 1", "that press is already on"),
+    ("tick 2", "that press is off"),
+    ("save 1", "that press isn't saving anything"),
+    ("deliver 2 to 1", "that report isn't in the network"),
+  )
+  stdout =
+    "boot 1               # saving epoch 1\nsave 1               # running, and sends report 1\n"
+  with_command(() => {
+    expect run_command("play", input: "boot 1\nsave 1\n{event}\ngarment 1")
+      == CommandResult { ..refusal("line 3: {why}"), stdout }
+  })
+}
+
+// simulation.tests checks each of this shift's figures against its events.
+test "the default shift prints what README.md shows" with scenarios {
+  expected = """
+    Messages: 5686 sent, 1149 lost, 460 repeated.
+    Crashes: 66, including 16 during startup.
+
+    press  epoch  pressed  lost  shows
+        1     20     1866    17   5520
+        2     20     1848    18   5520
+        3     20     1862    21   5520
+
+    Garments: 5576 pressed, 56 lost in crashes.
+    Every press shows 5520.
+    The totals settled 111s after the shift.
+    """
+  with_command(() => {
+    expect run_command("simulate") == CommandResult { stdout: "{expected}\n" }
+  })
+}
+
+test "the fault figures are those of the shift's trace" with scenarios {
+  options = "--presses 2 --seed {each(1..=3)} --shift 10m --crashes 30 --loss 50 --repeat 25"
+  with_command(() => {
+    trace = run_command("trace {options}").stdout.lines()
+
+    // With two presses, each report is one message.
+    sent = trace.count(line => line.starts_with("save "))
+    copies = List.filled_by(sent, n => trace.count(line => line.starts_with("deliver {n + 1} ")))
+    lost = copies.count(n => n == 0)
+    repeated = copies.count(n => n == 2)
+
+    // A boot either gets running or crashes during startup.
+    crashes = trace.count(line => line.starts_with("crash "))
+    during_startup = trace.count(line => line.starts_with("boot "))
+      - trace.count(line => line.contains("running, and sends"))
+
+    expect run_command("simulate {options}").stdout.lines()[..2] == [
+      "Messages: {sent} sent, {lost} lost, {repeated} repeated.",
+      "Crashes: {crashes}, including {during_startup} during startup.",
+    ]
+  })
+}
+
+// Stands in for a bug, by ending a shift in which no report has got through.
+fn end_shift_early() -> u8 {
+  var run = Simulation.new(Plan { loss: 100 })
+  while run.shop.pressed.total() < 10 { _ = run.step() }
+  print_ending(run)
+}
+
+test "a simulation that ends on a wrong total exits with 1" with scenarios {
+  scenarios.run(end_shift_early, autostart: false, () => {
+    run = run_command("")
+    expect run.exit_code == 1 and run.stderr == "presses: every press should show 10\n"
+    expect run.stdout.ends_with("\nNot every press shows the same total.\n")
+  })
+}
+
+test "a trace gives each event its time and its outcome" with scenarios {
+  expected = """
+    boot 1               # 0:00:00.000 saving epoch 1
+    boot 2               # 0:00:00.000 saving epoch 1
+    save 1               # 0:00:00.060 running, and sends report 1
+    save 2               # 0:00:00.365 running, and sends report 2
+    expire 2             # 0:00:00.365 gone from the network
+    garment 1            # 0:00:08.739 counted
+    deliver 1 to 2       # 0:01:26.152 adds nothing
+    expire 1             # 0:01:26.152 gone from the network
+    tick 1               # 0:02:00.060 saving its counts
+    save 1               # 0:02:00.185 sends report 3
+    tick 2               # 0:02:00.365 saving its counts
+    save 2               # 0:02:00.692 sends report 4
+    deliver 4 to 1       # 0:02:27.325 adds nothing
+    deliver 4 to 1       # 0:02:37.610 adds nothing
+    expire 4             # 0:02:37.610 gone from the network
+    deliver 3 to 2       # 0:03:17.678 adds 1
+    expire 3             # 0:03:17.678 gone from the network
+    """
+  with_command(() => {
+    expect run_command("trace --presses 2 --seed 2 --shift 10s --crashes 0 --report-every 2m")
+      == CommandResult { stdout: "{expected}\n" }
   })
 }
 
