@@ -55,7 +55,12 @@ test "reported work survives a power cut in the whole shop, though nobody heard 
 test "events that can't happen are refused" {
   var shop = open_shop()
   shop.play([:crash(2, false), :expire(1)])
-  expect shop.apply(:garment(each(0, 3))) fails :no_such_press
+  stranger = each(0, 3)
+  for event in [Event.boot(stranger), :garment(stranger), :tick(stranger), :save(stranger)] {
+    expect shop.apply(event) fails :no_such_press
+  }
+
+  expect shop.apply(each(:crash(stranger, true), :deliver(2, stranger))) fails :no_such_press
   expect shop.apply(:boot(1)) fails :already_on
   expect shop.apply(:save(1)) fails :not_saving
   expect shop.apply(each(:tick(2), :save(2), :crash(2, true))) fails :off
@@ -72,6 +77,7 @@ type Step =
   | save(Number)
   | crash(Number, Bool)
   | deliver(u8, Number)
+  | expire(u8)
   | work(Number)
   | report(Number)
 
@@ -83,15 +89,17 @@ fn Step.events(self, reports_sent: Int) -> List<Event> {
     :save(number) => [:save(number)]
     :crash(number, save_lands) => [:crash(number, save_lands)]
     :deliver(choice, number) => [:deliver(1 + Int(choice) % max(reports_sent, 1), number)]
+    :expire(choice) => [:expire(1 + Int(choice) % max(reports_sent, 1))]
     :work(number) => [:boot(number), :save(number), :garment(number)]
     :report(number) => [:tick(number), :save(number)]
   }
 }
 
-// A model with no epochs or counters. Each garment has a ticket, and presses trade sets of tickets.
+// A model with no counter for each boot. Each garment has a ticket, and presses trade sets of
+// tickets.
 type Model {
   presses: List<ModelPress> = List.filled(3, ModelPress {}),
-  reports: List<Set<Int>> = [],
+  reports: List<Set<Int>?> = [],  // A report is none once it has expired.
   pressed: Int = 0,
   lost: Int = 0,
 }
@@ -103,49 +111,73 @@ type ModelPress {
   known: Set<Int> = Set(),
   saving: Set<Int>? = none,
   stored: Set<Int> = Set(),
+  boots_saved: Int = 0,
 }
 
-// Does nothing for an event that can't happen.
-fn Model.apply(edit self, event: Event) {
+// Returns what the shop should answer, or none for an event that can't happen.
+fn Model.apply(edit self, event: Event) -> Outcome? {
   match event {
     :boot(number) => {
       edit press = @presses[number - 1]
-      if press.is_on { return }
+      if press.is_on { return none }
       press.is_on = true
       press.known = press.stored
       press.saving = press.stored
+      :starting(press.boots_saved + 1)
     }
     :garment(number) => {
       edit press = @presses[number - 1]
-      if not press.is_ready { return }
+      if not press.is_ready { return :not_pressed }
       @pressed += 1
       press.made.add(@pressed)
       press.known.add(@pressed)
+      :counted
     }
     :tick(number) => {
       edit press = @presses[number - 1]
-      if press.is_on and press.saving is none { press.saving = press.known }
+      if not press.is_on { return none }
+      if press.saving is not none { return :already_saving }
+      press.saving = press.known
+      :saving
     }
     :save(number) => {
       edit press = @presses[number - 1]
-      press.stored = press.saving.take() else return
+      is_first = not press.is_ready
+      if not press.land_save() { return none }
       press.is_ready = true
       @reports.push(press.stored)
+      :reported(@reports.size, is_first)
     }
     :crash(number, save_lands) => {
       edit press = @presses[number - 1]
-      if save_lands and press.saving is some(tickets) { press.stored = tickets }
-      @lost += press.made.difference(press.stored).size
-      press = ModelPress { stored: press.stored }
+      if not press.is_on { return none }
+      if save_lands { _ = press.land_save() }
+      lost = press.made.difference(press.stored).size
+      @lost += lost
+      press = ModelPress { stored: press.stored, boots_saved: press.boots_saved }
+      :crashed(lost)
     }
     :deliver(report, number) => {
+      tickets = try try @reports.get(report - 1)
       edit press = @presses[number - 1]
-      if press.is_ready and @reports.get(report - 1) is some(tickets) {
-        press.known.add_all(tickets)
-      }
+      if not press.is_ready { return :not_heard }
+      added = tickets.difference(press.known).size
+      press.known.add_all(tickets)
+      :merged(added)
     }
-    :expire(_) => {}
+    :expire(report) => {
+      _ = try try @reports.get(report - 1)
+      @reports[report - 1] = none
+      :expired
+    }
   }
+}
+
+// Returns false if no save is under way.
+fn ModelPress.land_save(edit self) -> Bool {
+  @stored = @saving.take() else return false
+  if not @is_ready { @boots_saved += 1 }
+  true
 }
 
 // Switches every press on, and gets one fresh report from each to all the others.
@@ -163,14 +195,14 @@ fn Shop.let_reports_flow(edit self) {
   }
 }
 
-test "totals match a model that tracks each garment, and agree once reports flow" (
+test "outcomes and totals match a model that tracks each garment, and agree once reports flow" (
   bursts: List<List<Step>>,
 ) {
   var shop = Shop.new(3), model = Model {}
   for step in bursts.flat_map(steps => steps) {
     for event in step.events(shop.reports_sent) {
-      _ = shop.apply(event) catch _ {}  // A wrong refusal would show in the totals.
-      model.apply(event)
+      outcome = some(shop.apply(event)) catch _ { none }
+      expect outcome == model.apply(event)
       for index, press in model.presses {
         expect shop.total_at(index + 1) == if press.is_on { some(press.known.size) } else { none }
       }
