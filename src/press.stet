@@ -47,7 +47,7 @@ pub fn Press.count_garment(edit self) -> Bool {
   claim if result { @tally.count(@boot) == (old @tally).count(@boot) + 1 }
 
   if not @is_ready { return false }
-  @tally.add_garment(@boot)
+  @tally.add_garments(@boot, 1)
   true
 }
 

@@ -41,6 +41,7 @@ pub data Station { stored: Record, press: Press? }
 pub type Shop {
   pub readonly stations: Map<Int, Station>,
   pub readonly pressed: Tally,  // The garments that were really pressed. No press can see this.
+  pub readonly lost: Tally,     // Those of them that crashes wiped out. No press sees this either.
   reports: Map<Int, Tally>,
   reports_sent: Int,
 }
@@ -49,10 +50,23 @@ pub type Shop {
   // Reported work is never lost: any count that has left its press is in that press's storage.
   claim every _, report in @reports { is_durable(report, @stations) }
   claim every _, station in @stations { station.relies_on_saved_work(@stations) }
+  // Each garment was either lost in a crash, or is still known to the press that finished it.
+  claim every boot: Boot {
+    @pressed.count(boot) == @lost.count(boot) + kept_count(boot, @stations)
+  }
 
 // A boot's count in the storage of the press that did the work.
 spec fn saved_count(boot: Boot, stations: Map<Int, Station>) -> Int {
   if stations.get(boot.press) is some(owner) { owner.stored.tally.count(boot) } else { 0 }
+}
+
+// The same, along with what that press has yet to save, if the boot is still going.
+spec fn kept_count(boot: Boot, stations: Map<Int, Station>) -> Int {
+  if stations.get(boot.press) is some(owner) and owner.press is some(press) and press.boot == boot {
+    press.tally.count(boot)
+  } else {
+    saved_count(boot, stations)
+  }
 }
 
 spec fn is_durable(counts: Tally, stations: Map<Int, Station>) -> Bool {
@@ -89,24 +103,37 @@ spec fn Station.is_sound(self, number: Int, pressed: Tally) -> Bool {
 
 // Every press begins switched off, with blank storage.
 pub fn Shop.new(presses: Int) -> Shop {
-  claim result.pressed.exact_total() == 0
+  claim result.pressed.exact_total() == 0 and result.lost.exact_total() == 0
 
   var stations = Map<Int, Station>()
   for number in 1..=presses {
     stations[number] = Station { stored: Record.blank(), press: none }
   }
 
-  Shop { stations, pressed: Tally.new(), reports: Map(), reports_sent: 0 }
+  Shop { stations, pressed: Tally.new(), lost: Tally.new(), reports: Map(), reports_sent: 0 }
 }
+
+// The garments pressed, less those lost in crashes.
+pub spec fn Shop.right_total(self) -> Int { @pressed.exact_total() - @lost.exact_total() }
 
 // The total that a supervisor reads at a press, or none if it's off.
 pub fn Shop.total_at(self, number: Int) -> Int? {
+  // A press that's on shows the sum of its counts.
+  claim match @stations.get(number)?.press {
+    some(press) => result is some(total) and total == press.tally.exact_total()
+    none => result is none
+  }
+
   // No press ever shows more garments than the shop has pressed.
   claim if result is some(total) { total <= @pressed.exact_total() }
+
+  // Nor does it show one that a crash has wiped out.
+  claim if result is some(total) { total <= @right_total() }
 
   station = try @stations.get(number)
   press = try station.press
   proof tally.covering_total_is_no_less(@pressed, press.tally)
+  proof tally.parts_add_up(@pressed, press.tally, @lost)
   press.tally.total()
 }
 
@@ -127,6 +154,26 @@ pub proof fn up_to_date_presses_agree(shop: Shop, first: Int, second: Int) {
   if shop.stations[first].press is some(one) and shop.stations[second].press is some(other) {
     tally.covering_total_is_no_less(one.tally, other.tally)
     tally.covering_total_is_no_less(other.tally, one.tally)
+  }
+}
+
+// Whether no press has a garment that its crash could lose.
+pub spec fn Shop.has_saved_all_work(self) -> Bool {
+  every _, station in @stations {
+    if station.press is some(press) {
+      press.tally.count(press.boot) == station.stored.tally.count(press.boot)
+    }
+  }
+}
+
+// What they agree on: once all work is saved, it's the garments pressed, less those lost.
+pub proof fn up_to_date_press_is_right(shop: Shop, number: Int) {
+  require shop.is_up_to_date(number) and shop.has_saved_all_work()
+
+  claim shop.total_at(number) is some(total) and total == shop.right_total()
+
+  if shop.stations[number].press is some(press) {
+    tally.parts_add_up(shop.pressed, press.tally, shop.lost)
   }
 }
 
@@ -181,7 +228,7 @@ fn Shop.garment(edit self, number: Int) -> Outcome {
   edit station = @stations.get(number) else fail Impossible.no_such_press
   edit press = station.press else return :not_pressed
   if not press.count_garment() { return :not_pressed }
-  @pressed.add_garment(press.boot)
+  @pressed.add_garments(press.boot, 1)
   :counted
 }
 
@@ -215,7 +262,9 @@ fn Shop.crash(edit self, number: Int, save_lands: Bool) -> Outcome {
   edit station = @stations.get(number) else fail Impossible.no_such_press
   press = station.press.take() else fail Impossible.off
   if save_lands and press.saving is some(record) { station.stored = record }
-  :crashed(press.tally.count(press.boot) - station.stored.tally.count(press.boot))
+  unsaved = press.tally.count(press.boot) - station.stored.tally.count(press.boot)
+  @lost.add_garments(press.boot, unsaved)
+  :crashed(unsaved)
 }
 
 fn Shop.deliver(edit self, report_number: Int, number: Int) -> Outcome {

@@ -210,6 +210,6 @@ test "outcomes and totals match a model that tracks each garment, and agree once
   }
 
   shop.let_reports_flow()
-  expect shop.pressed.total() == model.pressed
+  expect shop.pressed.total() == model.pressed and shop.lost.total() == model.lost
   for number in 1..=3 { expect shop.total_at(number) == model.pressed - model.lost }
 }

@@ -9,13 +9,10 @@ pub data Work { pressed: Int, lost: Int }
 // The garments that a press has finished, and how many of them its crashes made it forget.
 fn work_at(shop: Shop, number: Int) -> Work {
   station = shop.stations[number]
-  pressed = own_garments(shop.pressed, number, station)
-  remembered = match station.press {
-    some(press) => own_garments(press.tally, number, station)
-    none => own_garments(station.stored.tally, number, station)
+  Work {
+    pressed: own_garments(shop.pressed, number, station),
+    lost: own_garments(shop.lost, number, station),
   }
-
-  Work { pressed, lost: pressed - remembered }
 }
 
 fn own_garments(counts: Tally, press: Int, station: Station) -> Int {
@@ -25,8 +22,9 @@ fn own_garments(counts: Tally, press: Int, station: Station) -> Int {
 }
 
 pub fn all_work(shop: Shop) -> Work {
-  lost = shop.stations.keys().sum(number => work_at(shop, number).lost)
-  Work { pressed: shop.pressed.total(), lost }
+  claim result.pressed - result.lost == shop.right_total()
+
+  Work { pressed: shop.pressed.total(), lost: shop.lost.total() }
 }
 
 // The total that every press shows, or none if they differ or one is off.

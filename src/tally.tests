@@ -4,10 +4,7 @@ type Row = (Few, Few, u8)  // A press, an epoch and its garments.
 
 fn tally_of(rows: [Row]) -> Tally {
   var tally = Tally.new()
-  for (press, epoch, garments) in rows {
-    for _ in 0..garments { tally.add_garment(Boot { press, epoch }) }
-  }
-
+  for (press, epoch, garments) in rows { tally.add_garments(Boot { press, epoch }, garments) }
   tally
 }
 
