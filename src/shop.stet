@@ -182,7 +182,30 @@ pub fn Shop.is_running(self, number: Int) -> Bool {
   @stations.get(number) is some(station) and station.press is some(press) and press.is_ready
 }
 
+// The press that an event happens at.
+pub spec fn Event.place(self) -> Int? {
+  match self {
+    :boot(press) | :garment(press) | :tick(press) | :save(press) => press
+    :crash(press, _) | :deliver(_, press) => press
+    :expire(_) => none
+  }
+}
+
+// What a station's storage holds after a crash.
+pub spec fn Station.stored_after_crash(self, save_lands: Bool) -> Record {
+  if save_lands and @press is some(press) and press.saving is some(record) {
+    record
+  } else {
+    @stored
+  }
+}
+
 pub fn Shop.apply(edit self, event: Event) -> Outcome {
+  // An event leaves every other press as it was, both its memory and its storage.
+  claim every number: Int {
+    event.place() == number or identical(@stations.get(number), (old @stations).get(number))
+  }
+
   // `pressed` grows by one for each garment at a running press, and by nothing else.
   claim @pressed.exact_total() - (old @pressed).exact_total()
     == if event is :garment(number) and (old self).is_running(number) { 1 } else { 0 }
@@ -202,6 +225,34 @@ pub fn Shop.apply(edit self, event: Event) -> Outcome {
     @stations.get(number) is some(now)
       and now.stored.epoch >= was.stored.epoch
       and now.stored.tally.covers(was.stored.tally)
+  }
+
+  // A crash loses the garments that this boot has pressed and storage lacks, and no others.
+  claim if event is :crash(number, save_lands)
+      and (old @stations).get(number) is some(was)
+      and was.press is some(press) {
+    stored = was.stored_after_crash(save_lands)
+    unsaved = (old @pressed).count(press.boot) - stored.tally.count(press.boot)
+    succeeds
+      and result is :crashed(lost)
+      and lost == unsaved
+      and @stations[number].press is none
+      and identical(@stations[number].stored, stored)
+      and @lost.exact_total() == (old @lost).exact_total() + unsaved
+      and (every boot: Boot {
+        @lost.count(boot)
+          == (old @lost).count(boot) + (if boot == press.boot { unsaved } else { 0 })
+      })
+  }
+
+  // Nothing but a crash loses a garment, or lowers a count that a press shows.
+  claim if event is not :crash(_, _) {
+    identical(@lost, old @lost)
+      and (every number, was in old @stations {
+        if was.press is some(before) {
+          @stations[number].press is some(now) and now.tally.covers(before.tally)
+        }
+      })
   }
 
   match event {
