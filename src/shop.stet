@@ -46,6 +46,7 @@ pub type Shop {
   reports_sent: Int,
 }
   claim every number, station in @stations { station.is_sound(number, @pressed) }
+  claim every number, _ in @reports { number <= @reports_sent }
   claim every _, report in @reports { @pressed.covers(report) }
   // Reported work is never lost: any count that has left its press is in that press's storage.
   claim every _, report in @reports { is_durable(report, @stations) }
@@ -200,7 +201,22 @@ pub spec fn Station.stored_after_crash(self, save_lands: Bool) -> Record {
   }
 }
 
+pub spec fn Shop.can_happen(self, event: Event) -> Bool {
+  match event {
+    :boot(number) => @stations.get(number) is some(station) and station.press is none
+    :garment(number) => @stations.has(number)
+    :tick(number) | :crash(number, _) => @stations.get(number)?.press is not none
+    :save(number) => @stations.get(number)?.press?.saving is not none
+    :deliver(report, number) => @reports.has(report) and @stations.has(number)
+    :expire(report) => @reports.has(report)
+  }
+}
+
 pub fn Shop.apply(edit self, event: Event) -> Outcome {
+  // Only an event that can't happen is refused, and it changes nothing.
+  claim succeeds == (old self).can_happen(event)
+  claim if fails { identical(self, old self) }
+
   // An event leaves every other press as it was, both its memory and its storage.
   claim every number: Int {
     event.place() == number or identical(@stations.get(number), (old @stations).get(number))
@@ -253,6 +269,25 @@ pub fn Shop.apply(edit self, event: Event) -> Outcome {
           @stations[number].press is some(now) and now.tally.covers(before.tally)
         }
       })
+  }
+
+  // A running press keeps the higher count for each boot, and its total rises by what was news.
+  // That's nothing if the report is a repeat, or stale.
+  claim if event is :deliver(report, number) and succeeds and (old self).is_running(number) {
+    sent = (old @reports)[report]
+    (old @stations)[number].press is some(before)
+      and @stations[number].press is some(after)
+      and (every boot: Boot {
+        after.tally.count(boot) == max(before.tally.count(boot), sent.count(boot))
+      })
+      and result is :merged(added)
+      and after.tally.exact_total() == before.tally.exact_total() + added
+      and (if before.tally.covers(sent) { added == 0 })
+  }
+
+  // A report stays as it was sent until it expires, so a repeat says the same as the first copy.
+  claim every number, report in old @reports {
+    event == :expire(number) or identical(@reports.get(number), some(report))
   }
 
   match event {
