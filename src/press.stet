@@ -22,6 +22,7 @@ pub type Press {
   pub readonly is_ready: Bool,   // Whether storage has confirmed this boot's epoch.
 }
   claim if @saving is some(record) { record.epoch == @boot.epoch and @tally.covers(record.tally) }
+  claim @is_ready or @saving is not none  // A press that's starting always has a save to wait for.
 
 // If a crash stops this first save from landing, the next start picks the same epoch again. That's
 // safe, because nothing was counted or sent under it.

@@ -1,5 +1,7 @@
 // A whole shop: its presses, their storage and the reports in the network. It has no clock and no
 // luck of its own. A driver picks each event, so what holds here holds for every order of events.
+part agreement
+
 import ./press { Press, Record }
 import ./tally { Boot, Tally }
 
@@ -226,6 +228,8 @@ pub fn Shop.apply(edit self, event: Event) -> Outcome {
   claim @pressed.exact_total() - (old @pressed).exact_total()
     == if event is :garment(number) and (old self).is_running(number) { 1 } else { 0 }
 
+  claim event is :garment(_) or identical(@pressed, old @pressed)
+
   // A press only counts under the epoch that its storage holds.
   claim if event is :garment(number) and succeeds and result is :counted {
     (old @stations)[number].press?.boot.epoch == (old @stations)[number].stored.epoch
@@ -271,6 +275,36 @@ pub fn Shop.apply(edit self, event: Event) -> Outcome {
       })
   }
 
+  // A boot switches the press on, with what its storage holds.
+  claim if event is :boot(number) and succeeds {
+    was = (old @stations)[number]
+    @stations[number].press is some(press) and identical(press.tally, was.stored.tally)
+  }
+
+  // A tick begins to save all that the press knows, unless a save is under way.
+  claim if event is :tick(number) and succeeds {
+    (old @stations)[number].press is some(before)
+      and @stations[number].press is some(after)
+      and after.is_ready == before.is_ready
+      and if before.saving is none {
+        result is :saving and after.saving is some(record) and identical(record.tally, before.tally)
+      } else {
+        result is :already_saving and identical(after, before)
+      }
+  }
+
+  // A save stores that record, sends it as a new report, and leaves the press running.
+  claim if event is :save(number) and succeeds {
+    (old @stations)[number].press?.saving is some(record)
+      and identical(@stations[number].stored, record)
+      and @is_running(number)
+      and @stations[number].press?.saving is none
+      and result is :reported(report, _)
+      and report == @reports_sent
+      and report > old @reports_sent
+      and identical(@reports.get(report), some(record.tally))
+  }
+
   // A running press keeps the higher count for each boot, and its total rises by what was news.
   // That's nothing if the report is a repeat, or stale.
   claim if event is :deliver(report, number) and succeeds and (old self).is_running(number) {
@@ -280,6 +314,8 @@ pub fn Shop.apply(edit self, event: Event) -> Outcome {
       and (every boot: Boot {
         after.tally.count(boot) == max(before.tally.count(boot), sent.count(boot))
       })
+      and after.is_ready
+      and identical(after.saving, before.saving)
       and result is :merged(added)
       and after.tally.exact_total() == before.tally.exact_total() + added
       and (if before.tally.covers(sent) { added == 0 })

@@ -180,21 +180,6 @@ fn ModelPress.land_save(edit self) -> Bool {
   true
 }
 
-// Switches every press on, and gets one fresh report from each to all the others.
-fn Shop.let_reports_flow(edit self) {
-  for sender in 1..=3 {
-    if @stations[sender].press is none { @play([:boot(sender)]) }
-    @play([:tick(sender), :save(sender)])  // This finishes any save that was under way.
-  }
-
-  for sender in 1..=3 {
-    @play([:tick(sender), :save(sender)])
-    for receiver in 1..=3 {
-      if receiver != sender { @play([:deliver(@reports_sent, receiver)]) }
-    }
-  }
-}
-
 test "outcomes and totals match a model that tracks each garment, and agree once reports flow" (
   bursts: List<List<Step>>,
 ) {
@@ -209,7 +194,7 @@ test "outcomes and totals match a model that tracks each garment, and agree once
     }
   }
 
-  shop.let_reports_flow()
+  shop.exchange_reports()
   expect shop.pressed.total() == model.pressed and shop.lost.total() == model.lost
   for number in 1..=3 { expect shop.total_at(number) == model.pressed - model.lost }
 }

@@ -1,0 +1,139 @@
+// Why presses agree once messages flow again. The program never calls this code, which is here to
+// be proved. It only changes a shop through `apply`, as any driver does.
+part of shop
+
+// Whether these counts have all of one press's garments, apart from those lost in crashes.
+spec fn Shop.is_complete(self, counts: Tally, owner: Int) -> Bool {
+  every boot: Boot {
+    if boot.press == owner {
+      counts.count(boot) >= @pressed.count(boot) - @lost.count(boot)
+    }
+  }
+}
+
+spec fn Shop.has_heard(self, listener: Int, owner: Int) -> Bool {
+  @stations.get(listener) is some(station)
+    and station.press is some(press)
+    and @is_complete(press.tally, owner)
+}
+
+spec fn Shop.has_stored(self, number: Int) -> Bool {
+  @stations.get(number) is some(station) and @is_complete(station.stored.tally, number)
+}
+
+// Whether a press is running, with no save under way.
+spec fn Shop.is_idle(self, number: Int) -> Bool {
+  @is_running(number) and @stations[number].press?.saving is none
+}
+
+// Whether the shop has the same presses and work as it had earlier, and has forgotten nothing.
+spec fn Shop.follows(self, earlier: Shop) -> Bool {
+  identical(@pressed, earlier.pressed)
+    and identical(@lost, earlier.lost)
+    and (every number: Int { @stations.has(number) == earlier.stations.has(number) })
+    and (every number: Int {
+      if earlier.has_stored(number) { @has_stored(number) }
+    })
+    and (every listener: Int {
+      every owner: Int {
+        if earlier.has_heard(listener, owner) { @has_heard(listener, owner) }
+      }
+    })
+}
+
+// Switches every press on, and gets one fresh report from each to all the others.
+pub fn Shop.exchange_reports(edit self) {
+  // Whatever state the shop was in, every press ends up to date, and shows the right total.
+  claim succeeds
+  claim every number, _ in old @stations {
+    @is_up_to_date(number)
+      and @total_at(number) is some(total)
+      and total == (old self).right_total()
+  }
+
+  numbers = @stations.keys()
+  for done, number in numbers {
+    invariant @follows(old self)
+    invariant every earlier in numbers[..done] { @is_idle(earlier) }
+
+    @get_running(number)
+  }
+
+  for done, sender in numbers {
+    invariant @follows(old self)
+    invariant @is_all_idle()
+    invariant every earlier in numbers[..done] {
+      @has_stored(earlier) and every listener, _ in @stations { @has_heard(listener, earlier) }
+    }
+
+    @report_to_all(sender)
+  }
+
+  prove @has_saved_all_work()
+  prove every number, _ in @stations { @is_up_to_date(number) }
+  prove every number, _ in @stations {
+    @total_at(number) is some(total) and total == @right_total()
+  } by {
+    up_to_date_press_is_right(self, number)
+  }
+}
+
+fn Shop.get_running(edit self, number: Int) {
+  proved require @stations.has(number)
+
+  claim succeeds and @is_idle(number) and @follows(old self)
+  claim every other: Int {
+    if (old self).is_idle(other) { @is_idle(other) }
+  }
+
+  if @stations[number].press is none { _ = @apply(:boot(number)) }
+  if @stations[number].press?.saving is not none { _ = @apply(:save(number)) }
+}
+
+spec fn Shop.is_all_idle(self) -> Bool {
+  every number, _ in @stations { @is_idle(number) }
+}
+
+fn Shop.report_to_all(edit self, sender: Int) {
+  proved require @stations.has(sender) and @is_all_idle()
+
+  claim succeeds and @follows(old self) and @is_all_idle() and @has_stored(sender)
+  claim every listener, _ in @stations { @has_heard(listener, sender) }
+
+  report = @send_report(sender)
+  numbers = @stations.keys()
+  for done, receiver in numbers {
+    invariant @follows(old self) and @is_all_idle()
+    invariant @carries(report, sender) and @has_stored(sender) and @has_heard(sender, sender)
+    invariant every earlier in numbers[..done] { @has_heard(earlier, sender) }
+
+    if receiver != sender { @hand_over(report, sender, receiver) }
+  }
+}
+
+// Whether a report is in the network, with all of its sender's work.
+spec fn Shop.carries(self, report: Int, sender: Int) -> Bool {
+  @reports.get(report) is some(counts) and @is_complete(counts, sender)
+}
+
+fn Shop.send_report(edit self, sender: Int) -> Int {
+  proved require @stations.has(sender) and @is_all_idle()
+
+  claim succeeds and @carries(result, sender)
+  claim @follows(old self) and @is_all_idle()
+  claim @has_stored(sender) and @has_heard(sender, sender)
+
+  prove @has_heard(sender, sender)
+  _ = @apply(:tick(sender))
+  _ = @apply(:save(sender))
+  @reports_sent
+}
+
+fn Shop.hand_over(edit self, report: Int, sender: Int, receiver: Int) {
+  proved require @carries(report, sender) and @stations.has(receiver) and @is_all_idle()
+
+  claim succeeds and @follows(old self) and @is_all_idle()
+  claim @carries(report, sender) and @has_heard(receiver, sender)
+
+  _ = @apply(:deliver(report, receiver))
+}
