@@ -137,3 +137,85 @@ fn Shop.hand_over(edit self, report: Int, sender: Int, receiver: Int) {
 
   _ = @apply(:deliver(report, receiver))
 }
+
+// Applies events in any order, and skips those that can't happen. Returns each sender and receiver
+// between which a fresh report got through: its save began here, and a running press received it.
+pub fn Shop.run_lull(edit self, events: [Event]) -> Set<(Int, Int)> {
+  require every event in events { event is not :garment(_) | :crash(_, _) }
+
+  // A press that's had one from each of the others shows the right total, whatever came between.
+  claim every number, station in @stations {
+    if station.press is not none
+        and (every sender, _ in @stations { sender == number or result.has((sender, number)) }) {
+      @total_at(number) is some(total) and total == (old self).right_total()
+    }
+  }
+
+  var lull = Lull {}
+  for event in events {
+    invariant @follows(old self) and lull.is_true_of(self)
+
+    lull.apply(edit self, event)
+  }
+
+  prove every number, station in @stations {
+    if station.press is not none
+        and (every sender, _ in @stations {
+          sender == number or lull.heard.has((sender, number))
+        }) {
+      @total_at(number) is some(total) and total == @right_total()
+    }
+  } by {
+    informed_press_is_right(self, number)
+  }
+
+  lull.heard
+}
+
+// How far the fresh reports have got.
+type Lull {
+  saving: Set<Int> = Set(),
+  senders: Map<Int, Int> = Map(),  // By report.
+  heard: Set<(Int, Int)> = Set(),
+}
+
+spec fn Lull.is_true_of(self, shop: Shop) -> Bool {
+  (every number in @saving {
+    shop.stations.get(number)?.press?.saving is some(record)
+      and shop.is_complete(record.tally, number)
+  })
+    and (every report, sender in @senders {
+      report <= shop.reports_sent and (if shop.reports.has(report) { shop.carries(report, sender) })
+    })
+    and (every pair in @heard { shop.has_heard(pair.1, pair.0) })
+}
+
+fn Lull.apply(edit self, edit shop: Shop, event: Event) {
+  proved require @is_true_of(shop) and event is not :garment(_) | :crash(_, _)
+
+  claim @is_true_of(shop) and shop.follows(old shop)
+
+  outcome = shop.apply(event) catch _ { return }
+  match (event, outcome) {
+    (:tick(sender), :saving) => @saving.add(sender)
+    (:save(sender), :reported(report, _)) => if @saving.has(sender) {
+      @saving.swap_remove(sender)
+      @senders[report] = sender
+    }
+    (:deliver(report, receiver), :merged(_)) => if @senders.get(report) is some(sender) {
+      @heard.add((sender, receiver))
+    }
+    else => {}
+  }
+}
+
+proof fn informed_press_is_right(shop: Shop, number: Int) {
+  claim if shop.stations.get(number)?.press is not none
+      and (every owner, _ in shop.stations { owner == number or shop.has_heard(number, owner) }) {
+    shop.total_at(number) is some(total) and total == shop.right_total()
+  }
+
+  if shop.stations.get(number)?.press is some(press) {
+    tally.parts_add_up(shop.pressed, press.tally, shop.lost)
+  }
+}

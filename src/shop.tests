@@ -198,3 +198,27 @@ test "outcomes and totals match a model that tracks each garment, and agree once
   expect shop.pressed.total() == model.pressed and shop.lost.total() == model.lost
   for number in 1..=3 { expect shop.total_at(number) == model.pressed - model.lost }
 }
+
+test "a lull counts each fresh report that gets through, and no others" {
+  var shop = open_shop()
+  shop.play([:tick(1), :garment(1), :garment(2)])
+
+  // Press 1's save began before its garment did, so report 3 isn't fresh.
+  expect shop.run_lull([:tick(1), :save(1), :deliver(3, 2)]).is_empty()
+  expect shop.total_at(2) == 1
+
+  heard = shop.run_lull([
+    :tick(1),
+    :tick(2),
+    :save(2),
+    :deliver(3, 2),
+    :save(1),
+    :boot(1),
+    :deliver(5, 2),
+    :expire(5),
+    :deliver(4, 1),
+    :deliver(2, 1),
+  ])
+  expect heard == Set.of([(1, 2), (2, 1)])
+  expect shop.total_at(1) == 2 and shop.total_at(2) == 2
+}
