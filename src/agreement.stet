@@ -53,7 +53,6 @@ pub fn Shop.exchange_reports(edit self) {
 
   numbers = @stations.keys()
   for done, number in numbers {
-    invariant @follows(old self)
     invariant every earlier in numbers[..done] { @is_idle(earlier) }
 
     @get_running(number)

@@ -135,7 +135,6 @@ pub fn Shop.total_at(self, number: Int) -> Int? {
 
   station = try @stations.get(number)
   press = try station.press
-  proof tally.covering_total_is_no_less(@pressed, press.tally)
   proof tally.parts_add_up(@pressed, press.tally, @lost)
   press.tally.total()
 }
