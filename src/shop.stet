@@ -107,6 +107,8 @@ spec fn Station.is_sound(self, number: Int, pressed: Tally) -> Bool {
 // Every press begins switched off, with blank storage.
 pub fn Shop.new(presses: Int) -> Shop {
   claim result.pressed.exact_total() == 0 and result.lost.exact_total() == 0
+  claim every number: Int { result.stations.has(number) == (1 <= number <= presses) }
+  claim every _, station in result.stations { station.press is none }
 
   var stations = Map<Int, Station>()
   for number in 1..=presses {
