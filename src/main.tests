@@ -156,6 +156,20 @@ test "a simulation that ends on a wrong total exits with 1" with scenarios {
   })
 }
 
+// With this seed the presses soon agree by chance, when each shows only its own two garments.
+fn end_shift_on_a_tie() -> u8 {
+  var run = Simulation.new(Plan { presses: 2, seed: 2, crashes: 0, loss: 100 })
+  while summary.agreed_total(run.shop) != 2 { _ = run.step() else panic("there was no tie") }
+  print_ending(run)
+}
+
+test "a simulation whose presses agree on a wrong total exits with 1" with scenarios {
+  scenarios.run(end_shift_on_a_tie, autostart: false, () => {
+    run = run_command("")
+    expect run.exit_code == 1 and run.stderr == "presses: every press should show 4\n"
+  })
+}
+
 test "a trace gives each event its time and its outcome" with scenarios {
   expected = """
     boot 1               # 0:00:00.000 saving epoch 1

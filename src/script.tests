@@ -10,3 +10,9 @@ expect parse(
 ) fails NotAnEvent {}
 
 expect parse([0xff]) fails NotAnEvent {}
+
+// main.tests sees the other outcomes in the command's output.
+test describe {
+  :already_saving => "already saving"
+  :not_heard      => "not heard, since the press isn't running"
+}

@@ -101,6 +101,9 @@ fn Shift.check_schedule(self, plan: Plan) {
   // Every press ends up running, and works until the shift is over.
   for last in presses {
     expect last.save_began is none and last.garment is some(at) and at + 25s >= plan.shift
+
+    // Its last report waits for a press that crashes as the shift ends, and is slowest to restart.
+    expect last.tick is some(tick) and tick >= plan.shift + 60s + 500ms
   }
 }
 
@@ -325,4 +328,14 @@ test "events still happen, and the presses agree, once simulated time has run ou
   forever = Duration.from_ms(Int.max_value())
   (report_every, max_delay) = each((forever, 0s), (30s, forever), (forever, forever))
   _ = check_shift(Plan { shift: 2m, report_every, max_delay, crashes: 30, repeat: 100 })
+}
+
+test "the seed decides both the work and the network's luck" {
+  shifts = [u64(1), 1, 2].map(seed => check_shift(Plan { seed, shift: 1m, crashes: 0 }))
+  expect shifts[0].steps == shifts[1].steps
+
+  first_garments =
+    shifts.map(shift => shift.steps.first_where(step => step.event is :garment(_))?.at)
+  expect first_garments[0] != first_garments[2]
+  expect shifts[0].messages()[0].delays != shifts[2].messages()[0].delays
 }
