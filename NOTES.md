@@ -16,7 +16,8 @@
 3. A repeated or stale report adds nothing, and no report takes anything away.
 4. A higher count gets its credit, however late it comes and whichever boot it's for.
 5. A crash loses only what that press has finished since its last save. Reported work is never lost.
-6. Once messages flow again, every press shows the same total.
+6. Once messages flow again, every press shows the same total: the garments pressed, less those
+   lost in crashes.
 
 ## Other rules
 - A press that's off or starting ignores reports. While it starts, it shows its saved total.

@@ -59,28 +59,47 @@ are kept forever, so reports grow with each boot that does any work.
 
 ## What's proved, and what's tested
 
-Proved, for any number of presses and any order of boots, garments, saves, crashes and deliveries,
-given that a save lands whole or not at all:
+Proved, for any number of presses and any order of boots, garments, saves, crashes and deliveries.
+The *right total* is the garments that the shop has pressed, less those lost in crashes.
 
-- No press's total is ever more than the garments that the shop has pressed.
+- A press that's on shows the sum of its counts, which is never more than the right total.
 - A press only counts under an epoch that it has saved, and that no earlier boot counted under.
 - A repeated or stale report adds nothing, and no report lowers a count. A running press credits any
-  higher count, whichever boot it's for.
+  higher count, whichever boot it's for, and its total rises by just that much.
+- A crash loses just the garments of that press's current boot that aren't in its storage. It leaves
+  the other presses and the reports in the network as they were. Nothing else loses a garment.
 - Reported work is never lost. It's in the storage of the press that did it, which never goes back.
 - Presses that have saved their own work, and heard all that the others have saved, have one total.
+- From any state, switching every press on and getting one fresh report from each to all the others
+  leaves every press up to date, and showing the right total.
+- The order doesn't matter. After the last garment and crash, a press shows the right total once it
+  has merged, from each of the others, a report whose save began since then. Any other boots, saves
+  and lost, late or repeated reports may come between.
+- The shop refuses only an event that can't happen, and is then unchanged.
+
+Where the proofs stop:
+
+- They cover the presses and the shop, and not the simulation that drives them. They have no clock.
+- They take it that a save lands whole or not at all, and that storage and reports aren't damaged.
+- They cover calls that return. That none panics is only tested.
 
 Only tested:
 
-- That the schedule gets them there. Within 61 seconds, one report interval and the longest delay
-  after the shift, every press shows the garments pressed, less those lost in crashes.
-- The 31-second limit on what a crash loses.
-- That totals match a model which has no epochs, and tracks each garment by itself.
-- The network's faults, the command line, reading scripts, and all that's printed.
+- That the schedule gets fresh reports through. Within 61 seconds, one report interval and the
+  longest delay after the shift, every press shows the right total.
+- The 31-second limit on what a crash loses, and the simulation's other times.
+- That a shift has the faults that its options ask for: lost, late, reordered and repeated messages,
+  and crashes that land or lose a save, both during startup and after.
+- That the message and crash figures match a shift's events, and the settling time its displays.
+- That outcomes and totals match a model which tracks each garment by itself.
+- The command line, reading scripts, and all that's printed.
 
-A count that overflowed 64 bits would stop the program, which is checked at run time.
+Checked at run time: `simulate` checks that every press ends on the right total. The program would
+stop if a count overflowed 64 bits, or if the simulation scheduled an event that can't happen.
 
 ## The code
 
 src/press.stet and src/tally.stet are the node. src/shop.stet joins presses to their storage and
-their reports, and has the claims about the whole shop. src/simulation.stet and src/network.stet
-choose its events at random, and src/script.stet reads them from text.
+their reports, and has the claims about the whole shop and each event. src/agreement.stet proves
+that fresh reports bring agreement. src/simulation.stet and src/network.stet choose a shop's events
+at random, and src/script.stet reads them from text.
