@@ -316,6 +316,34 @@ test "presses crash about as often as the plan says, and one boot in four crashe
   expect expected * 9 / 10 <= crashes - startup_crashes <= expected * 11 / 10
 }
 
+// Runs shifts with one seed after another, for as much running time as should bring 1,000 crashes.
+// Returns how many there were, leaving out those during startup.
+fn crashes_in_place_of_1000(plan: Plan) -> Int {
+  var crashes = 0, running_time = 0s, seed: u64 = 0
+  while running_time < 1000h / plan.crashes {
+    seed += 1
+    var simulation = Simulation.new(Plan { ..plan, seed }), running_since = Map<Int, Duration>()
+    while simulation.step() is some(step) and step.at < plan.shift {
+      match (step.event, step.outcome) {
+        (:save(press), :reported(_, true)) => running_since[press] = step.at
+        (:crash(press, _), _) => if running_since.swap_remove(press) is some(since) {
+          crashes += 1
+          running_time += step.at - since
+        }
+        else => {}
+      }
+    }
+
+    for _, since in running_since { running_time += plan.shift - since }
+  }
+
+  crashes
+}
+
+test "a five-minute shift has its share of crashes" {
+  expect 900 <= crashes_in_place_of_1000(Plan { shift: 5m }) <= 1100
+}
+
 test "a lone press settles when it comes back on, or at once if it never went off" {
   expect check_shift(Plan { presses: 1, shift: 1m, crashes: 0 }).simulation.settling_time() == 0s
 
