@@ -344,6 +344,12 @@ test "a five-minute shift has its share of crashes" {
   expect 900 <= crashes_in_place_of_1000(Plan { shift: 5m }) <= 1100
 }
 
+test "a running press crashes as often as the plan says, however long the shift is" {
+  crashes = each(4, 30, 240)
+  shift = 1h / crashes * each(25, 100, 400) / 100  // As a percentage of the time between crashes.
+  expect 900 <= crashes_in_place_of_1000(Plan { presses: 1, shift, crashes }) <= 1100
+}
+
 test "a lone press settles when it comes back on, or at once if it never went off" {
   expect check_shift(Plan { presses: 1, shift: 1m, crashes: 0 }).simulation.settling_time() == 0s
 
