@@ -9,17 +9,17 @@ on a simulated network that loses, delays and repeats messages while presses cra
 Build it with `stet build`, which writes tmp/main. Then simulate an eight-hour shift:
 
     $ tmp/main simulate
-    Messages: 5686 sent, 1149 lost, 460 repeated.
-    Crashes: 66, including 16 during startup.
+    Messages: 5676 sent, 1147 lost, 458 repeated.
+    Crashes: 75, including 22 during startup.
 
     press  epoch  pressed  lost  shows
-        1     20     1866    17   5520
-        2     20     1848    18   5520
-        3     20     1862    21   5520
+        1     23     1867    24   5538
+        2     23     1840    18   5538
+        3     16     1893    20   5538
 
-    Garments: 5576 pressed, 56 lost in crashes.
-    Every press shows 5520.
-    The totals settled 111s after the shift.
+    Garments: 5600 pressed, 62 lost in crashes.
+    Every press shows 5538.
+    The totals settled 79s after the shift.
 
 `trace` takes the same options, and prints every event as a script. `play` runs a script, whether
 it's one of those or your own. `tmp/main simulate --help` lists the options.

@@ -101,17 +101,17 @@ test "a script stops at an event that can't happen, and says why" with scenarios
 // simulation.tests checks each of this shift's figures against its events.
 test "the default shift prints what README.md shows" with scenarios {
   expected = """
-    Messages: 5686 sent, 1149 lost, 460 repeated.
-    Crashes: 66, including 16 during startup.
+    Messages: 5676 sent, 1147 lost, 458 repeated.
+    Crashes: 75, including 22 during startup.
 
     press  epoch  pressed  lost  shows
-        1     20     1866    17   5520
-        2     20     1848    18   5520
-        3     20     1862    21   5520
+        1     23     1867    24   5538
+        2     23     1840    18   5538
+        3     16     1893    20   5538
 
-    Garments: 5576 pressed, 56 lost in crashes.
-    Every press shows 5520.
-    The totals settled 111s after the shift.
+    Garments: 5600 pressed, 62 lost in crashes.
+    Every press shows 5538.
+    The totals settled 79s after the shift.
     """
   with_command(() => {
     expect run_command("simulate") == CommandResult { stdout: "{expected}\n" }

@@ -126,8 +126,12 @@ fn Simulation.after_boot(edit self, press: Int) {
   @schedule(startup, :save(press))
   if @plan.crashes == 0 { return }
 
-  longest = if @rng.chance(startup_crash_chance) { startup } else { 2h / @plan.crashes }
-  uptime = @draw(Span { shortest: 0s, longest })
+  uptime = if @rng.chance(startup_crash_chance) {
+    @draw(Span { shortest: 0s, longest: startup })
+  } else {
+    @draw_wait(1h / @plan.crashes)
+  }
+
   @schedule_in_shift(uptime, :crash(press, @rng.chance(0.5)))
 }
 
@@ -169,4 +173,10 @@ fn Simulation.schedule(edit self, wait: Duration, event: Event) {
 
 fn Simulation.draw(edit self, span: Span) -> Duration {
   @rng.between(span.shortest.micros(), span.longest.micros()) * 1us
+}
+
+// The wait for something that's as likely at one moment as at any other.
+fn Simulation.draw_wait(edit self, mean: Duration) -> Duration {
+  seconds = -mean.float_seconds() * (1.0 - @rng.float()).ln()
+  Duration.from_float_seconds(seconds) else panic("a wait is at most 37 times its mean")
 }

@@ -289,8 +289,13 @@ test "an ordinary shift has every awkward kind of delivery" {
 }
 
 test "a crash may land a save or lose it, both during startup and after" {
-  // With reports this frequent, a running press is often in the middle of a save.
-  crashes = check_shift(Plan { presses: 1, shift: 2h, report_every: 500ms, crashes: 200 }).crashes()
+  // Even with reports this frequent, only one or two of a shift's crashes hit a save of new work.
+  plan = Plan { presses: 1, shift: 2h, report_every: 500ms, crashes: 200 }
+  var crashes = List<Crash>()
+  for seed in 1..=12 {
+    crashes.append(check_shift(Plan { ..plan, seed: u64(seed) }).crashes())
+  }
+
   for during_startup in [false, true] {
     for save_landed in [false, true] { expect crashes.has(Crash { during_startup, save_landed }) }
   }
