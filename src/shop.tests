@@ -222,3 +222,10 @@ test "a lull counts each fresh report that gets through, and no others" {
   expect heard == Set.of([(1, 2), (2, 1)])
   expect shop.total_at(1) == 2 and shop.total_at(2) == 2
 }
+
+test "a boot's first report is fresh too" {
+  var shop = open_shop()
+  shop.play([:garment(1), :tick(1), :save(1), :crash(1, false)])
+  expect shop.run_lull([:boot(1), :save(1), :deliver(4, 2)]) == Set.of([(1, 2)])
+  expect shop.total_at(2) == 1
+}
