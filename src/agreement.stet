@@ -137,6 +137,36 @@ fn Shop.hand_over(edit self, report: Int, sender: Int, receiver: Int) {
   _ = @apply(:deliver(report, receiver))
 }
 
+// An event, and what came of it. One that couldn't happen has no outcome.
+pub data Entry { event: Event, outcome: Outcome? }
+
+// Whether a press began a save, as it started or at a tick.
+fn began_save(history: [Entry], press: Int) -> Bool {
+  history.any(entry => match entry {
+    Entry { event: :boot(number), outcome: some(:starting(_)) } => number == press
+    Entry { event: :tick(number), outcome: some(:saving) } => number == press
+    else => false
+  })
+}
+
+// Whether a press sent this report after it began a save, so that the report is fresh.
+fn sent_fresh(history: [Entry], sender: Int, report: Int) -> Bool {
+  any at in 0..history.size {
+    history[at] is Entry { event: :save(press), outcome: some(:reported(sent, _)) }
+      and (press, sent) == (sender, report)
+      and began_save(history[..at], sender)
+  }
+}
+
+// Whether the receiver merged a fresh report from the sender.
+fn got_through(history: [Entry], sender: Int, receiver: Int) -> Bool {
+  any at in 0..history.size {
+    history[at] is Entry { event: :deliver(report, press), outcome: some(:merged(_)) }
+      and press == receiver
+      and sent_fresh(history[..at], sender, report)
+  }
+}
+
 // Applies events in any order, and skips those that can't happen. Returns each sender and receiver
 // between which a fresh report got through: its save began here, and a running press received it.
 pub fn Shop.run_lull(edit self, events: [Event]) -> Set<(Int, Int)> {
@@ -176,6 +206,7 @@ type Lull {
   saving: Set<Int> = Set(),
   senders: Map<Int, Int> = Map(),  // By report.
   heard: Set<(Int, Int)> = Set(),
+  history: List<Entry> = [],
 }
 
 spec fn Lull.is_true_of(self, shop: Shop) -> Bool {
@@ -187,6 +218,10 @@ spec fn Lull.is_true_of(self, shop: Shop) -> Bool {
       report <= shop.reports_sent and (if shop.reports.has(report) { shop.carries(report, sender) })
     })
     and (every pair in @heard { shop.has_heard(pair.1, pair.0) })
+    // No fresh report that got through is left out.
+    and (every pair: (Int, Int) {
+      if got_through(@history, pair.0, pair.1) { @heard.has(pair) }
+    })
 }
 
 fn Lull.apply(edit self, edit shop: Shop, event: Event) {
@@ -195,6 +230,7 @@ fn Lull.apply(edit self, edit shop: Shop, event: Event) {
   claim @is_true_of(shop) and shop.follows(old shop)
 
   outcome = shop.apply(event) catch _ { return }
+  @history.push(Entry { event, outcome })
   match (event, outcome) {
     (:tick(sender), :saving) => @saving.add(sender)
     (:save(sender), :reported(report, _)) => if @saving.has(sender) {
