@@ -167,30 +167,35 @@ fn got_through(history: [Entry], sender: Int, receiver: Int) -> Bool {
   }
 }
 
-// Applies events in any order, and skips those that can't happen. Returns each sender and receiver
-// between which a fresh report got through: its save began here, and a running press received it.
-pub fn Shop.run_lull(edit self, events: [Event]) -> Set<(Int, Int)> {
+// Applies events in any order, skips those that can't happen, and returns what came of each.
+pub fn Shop.run_lull(edit self, events: [Event]) -> List<Entry> {
   require every event in events { event is not :garment(_) | :crash(_, _) }
 
-  // A press that's had one from each of the others shows the right total, whatever came between.
+  claim result.map(entry => entry.event) == events
+
+  // A press that's had a fresh report from each of the others shows the right total, whatever came
+  // between.
   claim every number, station in @stations {
     if station.press is not none
-        and (every sender, _ in @stations { sender == number or result.has((sender, number)) }) {
+        and (every sender, _ in @stations {
+          sender == number or got_through(result, sender, number)
+        }) {
       @total_at(number) is some(total) and total == (old self).right_total()
     }
   }
 
-  var lull = Lull {}
-  for event in events {
-    invariant @follows(old self) and lull.is_true_of(self)
+  var history = List<Entry>()
+  for done, event in events {
+    invariant @follows(old self) and @bears_out(history)
+    invariant history.map(entry => entry.event) == events[..done]
 
-    lull.apply(edit self, event)
+    @apply_in_lull(event, edit history)
   }
 
   prove every number, station in @stations {
     if station.press is not none
         and (every sender, _ in @stations {
-          sender == number or lull.heard.has((sender, number))
+          sender == number or got_through(history, sender, number)
         }) {
       @total_at(number) is some(total) and total == @right_total()
     }
@@ -198,50 +203,70 @@ pub fn Shop.run_lull(edit self, events: [Event]) -> Set<(Int, Int)> {
     informed_press_is_right(self, number)
   }
 
-  lull.heard
+  history
 }
 
-// How far the fresh reports have got.
-type Lull {
-  saving: Set<Int> = Set(),
-  senders: Map<Int, Int> = Map(),  // By report.
-  heard: Set<(Int, Int)> = Set(),
-  history: List<Entry> = [],
-}
-
-spec fn Lull.is_true_of(self, shop: Shop) -> Bool {
-  (every number in @saving {
-    shop.stations.get(number)?.press?.saving is some(record)
-      and shop.is_complete(record.tally, number)
+// Whether each fresh save, report and delivery has passed on all of its sender's work.
+spec fn Shop.bears_out(self, history: [Entry]) -> Bool {
+  (every number: Int {
+    if began_save(history, number) {
+      @stations.get(number)?.press is some(press)
+        and (if press.saving is some(record) { @is_complete(record.tally, number) })
+    }
   })
-    and (every report, sender in @senders {
-      report <= shop.reports_sent and (if shop.reports.has(report) { shop.carries(report, sender) })
+    and (every sender: Int {
+      every report: Int {
+        if sent_fresh(history, sender, report) {
+          report <= @reports_sent and (if @reports.has(report) { @carries(report, sender) })
+        }
+      }
     })
-    and (every pair in @heard { shop.has_heard(pair.1, pair.0) })
-    // No fresh report that got through is left out.
-    and (every pair: (Int, Int) {
-      if got_through(@history, pair.0, pair.1) { @heard.has(pair) }
+    and (every sender: Int {
+      every receiver: Int {
+        if got_through(history, sender, receiver) { @has_heard(receiver, sender) }
+      }
     })
 }
 
-fn Lull.apply(edit self, edit shop: Shop, event: Event) {
-  proved require @is_true_of(shop) and event is not :garment(_) | :crash(_, _)
+fn Shop.apply_in_lull(edit self, event: Event, edit history: List<Entry>) {
+  proved require @bears_out(history) and event is not :garment(_) | :crash(_, _)
 
-  claim @is_true_of(shop) and shop.follows(old shop)
+  claim @bears_out(history) and @follows(old self)
+  claim history.map(entry => entry.event) == (old history).map(entry => entry.event) + [event]
 
-  outcome = shop.apply(event) catch _ { return }
-  @history.push(Entry { event, outcome })
-  match (event, outcome) {
-    (:tick(sender), :saving) => @saving.add(sender)
-    (:save(sender), :reported(report, _)) => if @saving.has(sender) {
-      @saving.swap_remove(sender)
-      @senders[report] = sender
+  outcome = some(@apply(event)) catch _ { none }
+  history.push(Entry { event, outcome })
+  proof last_entry_adds(old history, history)
+}
+
+// One more entry can make a report fresh, or get one through, only by being that save or delivery.
+proof fn last_entry_adds(before: [Entry], after: [Entry]) {
+  require after.size == before.size + 1 and after[..before.size] == before
+
+  spec last = after[before.size]
+  claim every sender: Int {
+    every report: Int {
+      if sent_fresh(after, sender, report) {
+        sent_fresh(before, sender, report)
+          or (last is Entry { event: :save(press), outcome: some(:reported(sent, _)) }
+            and (press, sent) == (sender, report)
+            and began_save(before, sender))
+      }
     }
-    (:deliver(report, receiver), :merged(_)) => if @senders.get(report) is some(sender) {
-      @heard.add((sender, receiver))
-    }
-    else => {}
   }
+
+  claim every sender: Int {
+    every receiver: Int {
+      if got_through(after, sender, receiver) {
+        got_through(before, sender, receiver)
+          or (last is Entry { event: :deliver(report, press), outcome: some(:merged(_)) }
+            and press == receiver
+            and sent_fresh(before, sender, report))
+      }
+    }
+  }
+
+  prove every at in 0..=before.size { after[..at] == before[..at] }
 }
 
 proof fn informed_press_is_right(shop: Shop, number: Int) {

@@ -199,15 +199,21 @@ test "outcomes and totals match a model that tracks each garment, and agree once
   for number in 1..=3 { expect shop.total_at(number) == model.pressed - model.lost }
 }
 
+// Runs a lull, and returns each sender and receiver between which a fresh report got through.
+fn Shop.heard_in_lull(edit self, events: [Event]) -> List<(Int, Int)> {
+  history = @run_lull(events)
+  [(1, 1), (1, 2), (2, 1), (2, 2)].filter(pair => got_through(history, pair.0, pair.1))
+}
+
 test "a lull counts each fresh report that gets through, and no others" {
   var shop = open_shop()
   shop.play([:tick(1), :garment(1), :garment(2)])
 
   // Press 1's save began before its garment did, so report 3 isn't fresh.
-  expect shop.run_lull([:tick(1), :save(1), :deliver(3, 2)]).is_empty()
+  expect shop.heard_in_lull([:tick(1), :save(1), :deliver(3, 2)]).is_empty()
   expect shop.total_at(2) == 1
 
-  heard = shop.run_lull([
+  heard = shop.heard_in_lull([
     :tick(1),
     :tick(2),
     :save(2),
@@ -219,13 +225,13 @@ test "a lull counts each fresh report that gets through, and no others" {
     :deliver(4, 1),
     :deliver(2, 1),
   ])
-  expect heard == Set.of([(1, 2), (2, 1)])
+  expect heard == [(1, 2), (2, 1)]
   expect shop.total_at(1) == 2 and shop.total_at(2) == 2
 }
 
 test "a boot's first report is fresh too" {
   var shop = open_shop()
   shop.play([:garment(1), :tick(1), :save(1), :crash(1, false)])
-  expect shop.run_lull([:boot(1), :save(1), :deliver(4, 2)]) == Set.of([(1, 2)])
+  expect shop.heard_in_lull([:boot(1), :save(1), :deliver(4, 2)]) == [(1, 2)]
   expect shop.total_at(2) == 1
 }
