@@ -241,7 +241,7 @@ pub fn Shop.apply(edit self, event: Event) -> Outcome {
     @stations[number].press is some(press) and @pressed.count(press.boot) == 0
   }
 
-  // Storage never goes back, so no two boots of a press get to run under one epoch.
+  // Storage never goes back.
   claim every number, was in old @stations {
     @stations.get(number) is some(now)
       and now.stored.epoch >= was.stored.epoch
@@ -276,10 +276,48 @@ pub fn Shop.apply(edit self, event: Event) -> Outcome {
       })
   }
 
-  // A boot switches the press on, with what its storage holds.
+  // Storage only changes when a save completes, or lands in a crash.
+  claim if event is not :save(_) | :crash(_, _) {
+    every number, was in old @stations { identical(@stations[number].stored, was.stored) }
+  }
+
+  // A boot switches the press on, with what its storage holds. It can't run until it has saved the
+  // next epoch, so no two boots of a press get to run under one.
   claim if event is :boot(number) and succeeds {
     was = (old @stations)[number]
-    @stations[number].press is some(press) and identical(press.tally, was.stored.tally)
+    @stations[number].press is some(press)
+      and identical(press.tally, was.stored.tally)
+      and not press.is_ready
+      and result is :starting(epoch)
+      and epoch == was.stored.epoch + 1
+      and press.saving?.epoch == epoch
+  }
+
+  // A press that's off or starting takes no garment and hears no report.
+  claim if event is :garment(number) | :deliver(_, number)
+      and succeeds
+      and not (old self).is_running(number) {
+    identical(self, old self)
+      and result == if event is :garment(_) { :not_pressed } else { :not_heard }
+  }
+
+  // A running press adds a garment to this boot's counter, and carries on with any save.
+  claim if event is :garment(number) and (old self).is_running(number) {
+    (old @stations)[number].press is some(before)
+      and @stations[number].press is some(after)
+      and (every boot: Boot {
+        after.tally.count(boot)
+          == before.tally.count(boot) + (if boot == before.boot { 1 } else { 0 })
+      })
+      and after.is_ready
+      and identical(after.saving, before.saving)
+      and succeeds
+      and result is :counted
+  }
+
+  // A press learns nothing from its own ticks and saves.
+  claim if event is :tick(number) | :save(number) {
+    identical(@stations.get(number)?.press?.tally, (old @stations).get(number)?.press?.tally)
   }
 
   // A tick begins to save all that the press knows, unless a save is under way.
@@ -325,6 +363,12 @@ pub fn Shop.apply(edit self, event: Event) -> Outcome {
   // A report stays as it was sent until it expires, so a repeat says the same as the first copy.
   claim every number, report in old @reports {
     event == :expire(number) or identical(@reports.get(number), some(report))
+  }
+
+  // Only a save puts a report in the network, and one that has expired is gone.
+  claim every number, _ in @reports {
+    event != :expire(number)
+      and ((old @reports).has(number) or (event is :save(_) and number == @reports_sent))
   }
 
   match event {
