@@ -28,6 +28,12 @@ fn simulate_shift(plan: Plan) -> u8 {
 
 // Exits with 1 if the presses don't end on the right total, which only a bug could cause.
 fn print_ending(run: Simulation) -> u8 {
+  claim if result == 0 {
+    every number, _ in run.shop.stations {
+      run.shop.total_at(number) is some(total) and total == run.shop.right_total()
+    }
+  }
+
   Console.print("{summary.format_faults(run)}\n\n{summary.format(run.shop)}")
 
   work = summary.all_work(run.shop)

@@ -74,6 +74,16 @@ test "presses only agree if all are on, and show one total" with scenarios {
   })
 }
 
+test "one press that differs or is off is enough to disagree, whichever it is" with scenarios {
+  odd = each(1..=5)
+  event = each("garment", "crash")
+  all_on = List.filled_by(5, index => "boot {index + 1}\n").join("")
+  with_command(() => {
+    run = run_command("play --presses 5", input: "{all_on}save {odd}\n{event} {odd}")
+    expect run.exit_code == 0 and run.stdout.ends_with("\nNot every press shows the same total.\n")
+  })
+}
+
 test "a bad script is refused, with the number of its line" with scenarios {
   with_command(() => {
     expect run_command("play", input: "\n# Hello\nboot 4")

@@ -29,6 +29,12 @@ pub fn all_work(shop: Shop) -> Work {
 
 // The total that every press shows, or none if they differ or one is off.
 pub fn agreed_total(shop: Shop) -> Int? {
+  claim every total: Int {
+    (result == total)
+      == (shop.stations.has(1)
+        and every number, _ in shop.stations { shop.total_at(number) == total })
+  }
+
   total = try shop.total_at(1)
   if shop.stations.all((number, _) => shop.total_at(number) == total) { total } else { none }
 }
