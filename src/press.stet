@@ -6,7 +6,7 @@
 //   durable. Send the report that this returns to every other press.
 // - Call `tick` once in each report interval.
 // - Pass on each garment and each incoming report.
-import ./tally { Boot, Tally }
+import ./tally { Boot, Tally, overflow }
 
 // What a press keeps in storage. A save replaces it as a whole.
 pub data Record { epoch: Int, tally: Tally }
@@ -32,7 +32,7 @@ pub fn Press.start(number: Int, stored: Record) -> Press {
   claim result.saving is some(record) and identical(record.tally, stored.tally)
   claim not result.is_ready
 
-  epoch = stored.epoch + 1
+  epoch = stored.epoch.checked_add(1) else overflow()
   Press {
     boot: Boot { press: number, epoch },
     tally: stored.tally,

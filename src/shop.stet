@@ -3,7 +3,7 @@
 part agreement
 
 import ./press { Press, Record }
-import ./tally { Boot, Tally }
+import ./tally { Boot, Tally, overflow }
 
 // Presses and reports are numbered from 1. A report is lost if it's never delivered, late if other
 // events come first, and repeated if it's delivered again.
@@ -123,6 +123,8 @@ pub spec fn Shop.right_total(self) -> Int { @pressed.exact_total() - @lost.exact
 
 // The total that a supervisor reads at a press, or none if it's off.
 pub fn Shop.total_at(self, number: Int) -> Int? {
+  claim never panics except [prelude.Slice.sum]  // The total could overflow 64 bits.
+
   // A press that's on shows the sum of its counts.
   claim match @stations.get(number)?.press {
     some(press) => result is some(total) and total == press.tally.exact_total()
@@ -216,6 +218,8 @@ pub spec fn Shop.can_happen(self, event: Event) -> Bool {
 }
 
 pub fn Shop.apply(edit self, event: Event) -> Outcome {
+  claim never panics except [overflow]
+
   // Only an event that can't happen is refused, and it changes nothing.
   claim succeeds == (old self).can_happen(event)
   claim if fails { identical(self, old self) }
@@ -420,7 +424,7 @@ fn Shop.save(edit self, number: Int) -> Outcome {
   station.stored = press.saving else fail Impossible.not_saving
   is_first = not press.is_ready
   report = press.confirm_save() else panic("a save was under way")
-  @reports_sent += 1
+  @reports_sent = @reports_sent.checked_add(1) else overflow()
   @reports[@reports_sent] = report
   :reported(@reports_sent, is_first)
 }

@@ -5,6 +5,9 @@ pub data Boot { press: Int, epoch: Int }
 
 pub type Count = Int where it >= 0
 
+// The one panic that the shop's events are allowed. No real shop could count this high.
+pub fn overflow() -> never { panic("a count overflowed 64 bits") }
+
 // The highest count that's known for each boot. A report is a copy of its sender's Tally.
 pub type Tally { counts: Map<Boot, Count> }
 
@@ -36,7 +39,7 @@ pub fn Tally.add_garments(edit self, boot: Boot, garments: Count) {
   claim every other: Boot { other == boot or @count(other) == (old self).count(other) }
   claim @exact_total() == (old self).exact_total() + garments
 
-  @counts[boot] = @count(boot) + garments
+  @counts[boot] = @count(boot).checked_add(garments) else overflow()
 }
 
 // Keeps the higher count for each boot, and returns how many garments were news. Epochs are never
@@ -56,7 +59,7 @@ pub fn Tally.merge(edit self, report: Tally) -> Int {
     known = @count(boot)
     if count > known {
       @counts[boot] = count
-      added += count - known
+      added = added.checked_add(count - known) else overflow()
     }
   }
 
