@@ -209,6 +209,18 @@ test "the rules hold through any shift" (
   _ = check_shift(Plan { presses, seed, shift: 10m, crashes, loss, repeat, max_delay })
 }
 
+// Intervals run from less than a save's time to more than the longest downtime.
+test "the rules hold at any report interval, wherever the shift ends" (
+  seed: u64,
+  crashes: u8,
+  shift_seconds: u8,
+  interval: u8,
+) {
+  shift = 1us + Int(shift_seconds) * 1s
+  report_every = (1 + Int(interval)) * 300ms
+  _ = check_shift(Plan { seed, shift, report_every, crashes, loss: 100, max_delay: 0s })
+}
+
 test "the rules hold at the extremes" {
   _ = check_shift(Plan {
     shift: each(1us, 2m),
