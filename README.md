@@ -53,9 +53,13 @@ That's at most one report interval and the time for two saves, or 31 seconds' wo
 Nobody else had heard of those garments. What it forgets of others' work comes back in their reports.
 
 In a simulation, a garment takes 5 to 25 seconds and a save up to half a second, and a crashed press
-stays off for 5 to 60 seconds. Unless `--crashes` is 0, one boot in four also crashes during startup.
-When the shift ends, work, crashes and message loss stop, while delays and repeats go on. Old epochs
-are kept forever, so reports grow with each boot that does any work.
+stays off for 5 to 60 seconds. A running press is as likely to crash at one moment as at another.
+Unless `--crashes` is 0, one boot in four also crashes during startup. When the shift ends, work,
+crashes and message loss stop, while delays and repeats go on.
+
+Old epochs are kept forever, so reports grow with each boot that does any work. A shift that's twice
+as long takes about four times as long to simulate, and twice the presses take eight times. `play`
+keeps each report until it expires, so a script with thousands of boots needs its `expire` lines.
 
 ## What's proved, and what's tested
 
@@ -64,6 +68,8 @@ The *right total* is the garments that the shop has pressed, less those lost in 
 
 - A press that's on shows the sum of its counts, which is never more than the right total.
 - A press only counts under an epoch that it has saved, and that no earlier boot counted under.
+  From its boot until that save completes, it takes no garment and hears no report.
+- Storage only changes when a save completes, or lands in a crash. Only a save sends a report.
 - A repeated or stale report adds nothing, and no report lowers a count. A running press credits any
   higher count, whichever boot it's for, and its total rises by just that much.
 - A crash loses just the garments of that press's current boot that aren't in its storage. It leaves
@@ -76,12 +82,14 @@ The *right total* is the garments that the shop has pressed, less those lost in 
   has merged, from each of the others, a report whose save began since then. Any other boots, saves
   and lost, late or repeated reports may come between.
 - The shop refuses only an event that can't happen, and is then unchanged.
+- No event panics, and nor does reading a press's total, unless a count overflows 64 bits.
 
 Where the proofs stop:
 
 - They cover the presses and the shop, and not the simulation that drives them. They have no clock.
 - They take it that a save lands whole or not at all, and that storage and reports aren't damaged.
-- They cover calls that return. That none panics is only tested.
+- The right total needs every press to report again. One that stays off may hold saved work that
+  the others never hear of.
 
 Only tested:
 
@@ -89,13 +97,15 @@ Only tested:
   longest delay after the shift, every press shows the right total.
 - The 31-second limit on what a crash loses, and the simulation's other times.
 - That a shift has the faults that its options ask for: lost, late, reordered and repeated messages,
-  and crashes that land or lose a save, both during startup and after.
+  and crashes that land or lose a save, both during startup and after. Crashes come at the rate
+  that's asked for, in short shifts and long ones.
 - That the message and crash figures match a shift's events, and the settling time its displays.
 - That outcomes and totals match a model which tracks each garment by itself.
-- The command line, reading scripts, and all that's printed.
+- The command line, reading scripts, all that's printed, and that those parts don't panic.
 
-Checked at run time: `simulate` checks that every press ends on the right total. The program would
-stop if a count overflowed 64 bits, or if the simulation scheduled an event that can't happen.
+Checked at run time: `simulate` checks that every press ends on the right total, and that check is
+proved to pass no wrong one. The program would stop if a count overflowed 64 bits, or if the
+simulation scheduled an event that can't happen.
 
 ## The code
 
