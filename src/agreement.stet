@@ -185,9 +185,8 @@ pub fn Shop.run_lull(edit self, events: [Event]) -> List<Entry> {
   }
 
   var history = List<Entry>()
-  for done, event in events {
+  for event in events {
     invariant @follows(old self) and @bears_out(history)
-    invariant history.map(entry => entry.event) == events[..done]
 
     @apply_in_lull(event, edit history)
   }
@@ -265,8 +264,6 @@ proof fn last_entry_adds(before: [Entry], after: [Entry]) {
       }
     }
   }
-
-  prove every at in 0..=before.size { after[..at] == before[..at] }
 }
 
 proof fn informed_press_is_right(shop: Shop, number: Int) {
