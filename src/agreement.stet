@@ -4,9 +4,9 @@ part of shop
 
 // Whether these counts have all of one press's garments, apart from those lost in crashes.
 spec fn Shop.is_complete(self, counts: Tally, owner: Int) -> Bool {
-  every boot: Boot {
-    if boot.press == owner {
-      counts.count(boot) >= @pressed.count(boot) - @lost.count(boot)
+  every counter: Counter {
+    if counter.boot.press == owner {
+      counts.count(counter) >= @pressed.count(counter) - @lost.count(counter)
     }
   }
 }

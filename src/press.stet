@@ -6,17 +6,18 @@
 //   durable. Send the report that this returns to every other press.
 // - Call `tick` once in each report interval.
 // - Pass on each garment and each incoming report.
-import ./tally { Boot, Tally, overflow }
+import ./tally { Boot, Counter, Shift, Tally, overflow }
 
 // What a press keeps in storage. A save replaces it as a whole.
-pub data Record { epoch: Int, tally: Tally }
+pub data Record { epoch: Int, shift: Shift, tally: Tally }
 
 // The storage of a press that has never been switched on.
-pub fn Record.blank() -> Record { Record { epoch: 0, tally: Tally.new() } }
+pub fn Record.blank() -> Record { Record { epoch: 0, shift: 1, tally: Tally.new() } }
 
 // A press's memory, all of which is gone after a crash.
 pub type Press {
   pub readonly boot: Boot,
+  pub readonly shift: Shift,
   pub readonly tally: Tally,
   pub readonly saving: Record?,  // The save that's under way.
   pub readonly is_ready: Bool,   // Whether storage has confirmed this boot's epoch.
@@ -28,27 +29,33 @@ pub type Press {
 // safe, because nothing was counted or sent under it.
 pub fn Press.start(number: Int, stored: Record) -> Press {
   claim result.boot.press == number and result.boot.epoch == stored.epoch + 1
-  claim identical(result.tally, stored.tally)
+  claim result.shift == stored.shift and identical(result.tally, stored.tally)
   claim result.saving is some(record) and identical(record.tally, stored.tally)
   claim not result.is_ready
 
   epoch = stored.epoch.checked_add(1) else overflow()
   Press {
     boot: Boot { press: number, epoch },
+    shift: stored.shift,
     tally: stored.tally,
-    saving: Record { epoch, tally: stored.tally },
+    saving: Record { ..stored, epoch },
     is_ready: false,
   }
 }
+
+// The counter that the next garment goes to.
+pub fn Press.counter(self) -> Counter { Counter { boot: @boot, shift: @shift } }
 
 // Returns false if the press is still starting, and so mustn't take the garment.
 pub fn Press.count_garment(edit self) -> Bool {
   claim result == old @is_ready
   claim if not result { identical(self, old self) }
-  claim if result { @tally.count(@boot) == (old @tally).count(@boot) + 1 }
+  claim if result {
+    @tally.count(@counter()) == (old @tally).count(@counter()) + 1
+  }
 
   if not @is_ready { return false }
-  @tally.add_garments(@boot, 1)
+  @tally.add_garments(@counter(), 1)
   true
 }
 
@@ -57,8 +64,8 @@ pub fn Press.receive(edit self, report: Tally) -> Int? {
   claim (result is not none) == old @is_ready
   claim if result is none { identical(self, old self) }
   claim if result is not none {
-    every boot: Boot {
-      @tally.count(boot) == max((old @tally).count(boot), report.count(boot))
+    every counter: Counter {
+      @tally.count(counter) == max((old @tally).count(counter), report.count(counter))
     }
   }
 
@@ -74,7 +81,7 @@ pub fn Press.tick(edit self) -> Bool {
   claim if result { @saving is some(record) and identical(record.tally, @tally) }
 
   if @saving is not none { return false }
-  @saving = Record { epoch: @boot.epoch, tally: @tally }
+  @saving = Record { epoch: @boot.epoch, shift: @shift, tally: @tally }
   true
 }
 

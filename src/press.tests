@@ -19,11 +19,11 @@ test "a press counts nothing until its epoch is saved" {
 }
 
 test "a reboot keeps the saved counts, and begins a fresh counter" {
-  var press = Press.start(1, Record { epoch: 1, tally: ready_press(1, 5).tally })
+  var press = Press.start(1, Record { epoch: 1, shift: 1, tally: ready_press(1, 5).tally })
   expect press.confirm_save()?.total() == 5
   expect press.count_garment()
-  expect press.tally.count(Boot { press: 1, epoch: 1 }) == 5
-  expect press.tally.count(Boot { press: 1, epoch: 2 }) == 1
+  expect press.tally.count(Counter { boot: Boot { press: 1, epoch: 1 }, shift: 1 }) == 5
+  expect press.tally.count(Counter { boot: Boot { press: 1, epoch: 2 }, shift: 1 }) == 1
 }
 
 test "a garment that's finished during a save waits for the next report" {

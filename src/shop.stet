@@ -3,7 +3,7 @@
 part agreement
 
 import ./press { Press, Record }
-import ./tally { Boot, Tally, overflow }
+import ./tally { Counter, Tally, overflow }
 
 // Presses and reports are numbered from 1. A report is lost if it's never delivered, late if other
 // events come first, and repeated if it's delivered again.
@@ -54,34 +54,41 @@ pub type Shop {
   claim every _, report in @reports { is_durable(report, @stations) }
   claim every _, station in @stations { station.relies_on_saved_work(@stations) }
   // Each garment was either lost in a crash, or is still known to the press that finished it.
-  claim every boot: Boot {
-    @pressed.count(boot) == @lost.count(boot) + kept_count(boot, @stations)
+  claim every counter: Counter {
+    @pressed.count(counter) == @lost.count(counter) + kept_count(counter, @stations)
   }
 
-// A boot's count in the storage of the press that did the work.
-spec fn saved_count(boot: Boot, stations: Map<Int, Station>) -> Int {
-  if stations.get(boot.press) is some(owner) { owner.stored.tally.count(boot) } else { 0 }
+// A count in the storage of the press that did the work.
+spec fn saved_count(counter: Counter, stations: Map<Int, Station>) -> Int {
+  if stations.get(counter.boot.press) is some(owner) {
+    owner.stored.tally.count(counter)
+  } else {
+    0
+  }
 }
 
 // The same, along with what that press has yet to save, if the boot is still going.
-spec fn kept_count(boot: Boot, stations: Map<Int, Station>) -> Int {
-  if stations.get(boot.press) is some(owner) and owner.press is some(press) and press.boot == boot {
-    press.tally.count(boot)
+spec fn kept_count(counter: Counter, stations: Map<Int, Station>) -> Int {
+  if stations.get(counter.boot.press) is some(owner)
+      and owner.press is some(press)
+      and press.boot == counter.boot {
+    press.tally.count(counter)
   } else {
-    saved_count(boot, stations)
+    saved_count(counter, stations)
   }
 }
 
 spec fn is_durable(counts: Tally, stations: Map<Int, Station>) -> Bool {
-  every boot: Boot { counts.count(boot) <= saved_count(boot, stations) }
+  every counter: Counter { counts.count(counter) <= saved_count(counter, stations) }
 }
 
-// Of all that a station knows, only its current boot's counter may be ahead of its owner's storage.
+// Of all that a station knows, only its current boot's counters may be ahead of their owner's
+// storage.
 spec fn Station.relies_on_saved_work(self, stations: Map<Int, Station>) -> Bool {
   is_durable(@stored.tally, stations)
     and (if @press is some(press) {
-      every boot: Boot {
-        boot == press.boot or press.tally.count(boot) <= saved_count(boot, stations)
+      every counter: Counter {
+        counter.boot == press.boot or press.tally.count(counter) <= saved_count(counter, stations)
       }
     })
 }
@@ -90,15 +97,17 @@ spec fn Station.relies_on_saved_work(self, stations: Map<Int, Station>) -> Bool 
 spec fn Station.is_sound(self, number: Int, pressed: Tally) -> Bool {
   pressed.covers(@stored.tally)
     // No garment is pressed under an epoch that storage hasn't reached.
-    and (every boot: Boot {
-      if boot.press == number and boot.epoch > @stored.epoch { pressed.count(boot) == 0 }
+    and (every counter: Counter {
+      if counter.boot.press == number and counter.boot.epoch > @stored.epoch {
+        pressed.count(counter) == 0
+      }
     })
     and (if @press is some(press) {
       press.boot.press == number
         and press.boot.epoch == @stored.epoch + (if press.is_ready { 0 } else { 1 })
         and pressed.covers(press.tally)
-        // The boot's counter has all that was ever pressed under its epoch.
-        and press.tally.count(press.boot) == pressed.count(press.boot)
+        // The boot's counters have all that was ever pressed under its epoch.
+        and press.tally.agrees_on(press.boot, pressed)
         and press.tally.covers(@stored.tally)
         and (if press.saving is some(record) { record.tally.covers(@stored.tally) })
     })
@@ -147,8 +156,10 @@ pub fn Shop.total_at(self, number: Int) -> Int? {
 pub spec fn Shop.is_up_to_date(self, number: Int) -> Bool {
   @stations.get(number) is some(station)
     and station.press is some(press)
-    and press.tally.count(press.boot) == station.stored.tally.count(press.boot)
-    and (every boot: Boot { press.tally.count(boot) >= saved_count(boot, @stations) })
+    and press.tally.agrees_on(press.boot, station.stored.tally)
+    and (every counter: Counter {
+      press.tally.count(counter) >= saved_count(counter, @stations)
+    })
 }
 
 // Whatever went wrong before, presses that have heard everyone's latest report show one total.
@@ -166,9 +177,7 @@ pub proof fn up_to_date_presses_agree(shop: Shop, first: Int, second: Int) {
 // Whether no press has a garment that its crash could lose.
 pub spec fn Shop.has_saved_all_work(self) -> Bool {
   every _, station in @stations {
-    if station.press is some(press) {
-      press.tally.count(press.boot) == station.stored.tally.count(press.boot)
-    }
+    if station.press is some(press) { press.tally.agrees_on(press.boot, station.stored.tally) }
   }
 }
 
@@ -242,7 +251,10 @@ pub fn Shop.apply(edit self, event: Event) -> Outcome {
 
   // No garment has ever been pressed under a new boot's epoch.
   claim if event is :boot(number) and succeeds {
-    @stations[number].press is some(press) and @pressed.count(press.boot) == 0
+    @stations[number].press is some(press)
+      and (every counter: Counter {
+        if counter.boot == press.boot { @pressed.count(counter) == 0 }
+      })
   }
 
   // Storage never goes back.
@@ -257,16 +269,15 @@ pub fn Shop.apply(edit self, event: Event) -> Outcome {
       and (old @stations).get(number) is some(was)
       and was.press is some(press) {
     stored = was.stored_after_crash(save_lands)
-    unsaved = (old @pressed).count(press.boot) - stored.tally.count(press.boot)
     succeeds
       and result is :crashed(lost)
-      and lost == unsaved
       and @stations[number].press is none
       and identical(@stations[number].stored, stored)
-      and @lost.exact_total() == (old @lost).exact_total() + unsaved
-      and (every boot: Boot {
-        @lost.count(boot)
-          == (old @lost).count(boot) + (if boot == press.boot { unsaved } else { 0 })
+      and @lost.exact_total() == (old @lost).exact_total() + lost
+      and (every counter: Counter {
+        unsaved = (old @pressed).count(counter) - stored.tally.count(counter)
+        @lost.count(counter)
+          == (old @lost).count(counter) + (if counter.boot == press.boot { unsaved } else { 0 })
       })
   }
 
@@ -305,13 +316,15 @@ pub fn Shop.apply(edit self, event: Event) -> Outcome {
       and result == if event is :garment(_) { :not_pressed } else { :not_heard }
   }
 
-  // A running press adds a garment to this boot's counter, and carries on with any save.
+  // A running press adds a garment to this boot's counter for its shift, and carries on with any
+  // save.
   claim if event is :garment(number) and (old self).is_running(number) {
     (old @stations)[number].press is some(before)
       and @stations[number].press is some(after)
-      and (every boot: Boot {
-        after.tally.count(boot)
-          == before.tally.count(boot) + (if boot == before.boot { 1 } else { 0 })
+      and (every counter: Counter {
+        after.tally.count(counter)
+          == before.tally.count(counter)
+            + (if counter == Counter { boot: before.boot, shift: before.shift } { 1 } else { 0 })
       })
       and after.is_ready
       and identical(after.saving, before.saving)
@@ -348,14 +361,14 @@ pub fn Shop.apply(edit self, event: Event) -> Outcome {
       and identical(@reports.get(report), some(record.tally))
   }
 
-  // A running press keeps the higher count for each boot, and its total rises by what was news.
+  // A running press keeps the higher of each count, and its total rises by what was news.
   // That's nothing if the report is a repeat, or stale.
   claim if event is :deliver(report, number) and succeeds and (old self).is_running(number) {
     sent = (old @reports)[report]
     (old @stations)[number].press is some(before)
       and @stations[number].press is some(after)
-      and (every boot: Boot {
-        after.tally.count(boot) == max(before.tally.count(boot), sent.count(boot))
+      and (every counter: Counter {
+        after.tally.count(counter) == max(before.tally.count(counter), sent.count(counter))
       })
       and after.is_ready
       and identical(after.saving, before.saving)
@@ -399,7 +412,7 @@ fn Shop.garment(edit self, number: Int) -> Outcome {
   edit station = @stations.get(number) else fail Impossible.no_such_press
   edit press = station.press else return :not_pressed
   if not press.count_garment() { return :not_pressed }
-  @pressed.add_garments(press.boot, 1)
+  @pressed.add_garments(press.counter(), 1)
   :counted
 }
 
@@ -433,9 +446,7 @@ fn Shop.crash(edit self, number: Int, save_lands: Bool) -> Outcome {
   edit station = @stations.get(number) else fail Impossible.no_such_press
   press = station.press.take() else fail Impossible.off
   if save_lands and press.saving is some(record) { station.stored = record }
-  unsaved = press.tally.count(press.boot) - station.stored.tally.count(press.boot)
-  @lost.add_garments(press.boot, unsaved)
-  :crashed(unsaved)
+  :crashed(@lost.add_unsaved(press.boot, press.tally, station.stored.tally))
 }
 
 fn Shop.deliver(edit self, report_number: Int, number: Int) -> Outcome {

@@ -1,3 +1,5 @@
+import ./tally { Boot }
+
 fn Shop.play(edit self, events: [Event]) {
   for event in events { _ = @apply(event) }
 }
@@ -22,7 +24,7 @@ test "crashes during startup never lead to counting under a used epoch" {
   }
 
   shop.play([:boot(1), :save(1), :garment(1)])
-  expect shop.pressed.count(Boot { press: 1, epoch: next_epoch }) == 1
+  expect shop.pressed.count(Counter { boot: Boot { press: 1, epoch: next_epoch }, shift: 1 }) == 1
   expect shop.total_at(1) == 2
 }
 

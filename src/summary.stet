@@ -1,24 +1,16 @@
 // What a run comes to: each press's work, and the total that it shows.
 import unicode
-import ./shop { Shop, Station }
+import ./shop { Shop }
 import ./simulation { Simulation }
-import ./tally { Boot, Tally }
 
 pub data Work { pressed: Int, lost: Int }
 
 // The garments that a press has finished, and how many of them its crashes made it forget.
 fn work_at(shop: Shop, number: Int) -> Work {
-  station = shop.stations[number]
   Work {
-    pressed: own_garments(shop.pressed, number, station),
-    lost: own_garments(shop.lost, number, station),
+    pressed: shop.pressed.subtotal(counter => counter.boot.press == number),
+    lost: shop.lost.subtotal(counter => counter.boot.press == number),
   }
-}
-
-fn own_garments(counts: Tally, press: Int, station: Station) -> Int {
-  var garments = 0
-  for epoch in 1..=station.stored.epoch { garments += counts.count(Boot { press, epoch }) }
-  garments
 }
 
 pub fn all_work(shop: Shop) -> Work {

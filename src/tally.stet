@@ -1,25 +1,30 @@
 // The garment counts that a press knows of, and the rule for merging them.
 
-// One run of one press, from a start to the next crash. Each has a counter of its own.
+// One run of one press, from a start to the next crash.
 pub data Boot { press: Int, epoch: Int }
+
+pub type Shift = Int where it >= 1
+
+// A boot has a counter of its own for each shift.
+pub data Counter { boot: Boot, shift: Shift }
 
 pub type Count = Int where it >= 0
 
 // The one panic that the shop's events are allowed. No real shop could count this high.
 pub fn overflow() -> never { panic("a count overflowed 64 bits") }
 
-// The highest count that's known for each boot. A report is a copy of its sender's Tally.
-pub type Tally { counts: Map<Boot, Count> }
+// The highest count that's known for each counter. A report has a copy of its sender's Tally.
+pub type Tally { counts: Map<Counter, Count> }
 
 pub fn Tally.new() -> Tally {
-  claim every boot: Boot { result.count(boot) == 0 }
+  claim every counter: Counter { result.count(counter) == 0 }
   claim result.exact_total() == 0
 
   Tally { counts: Map() }
 }
 
-// A boot that nobody has mentioned has no garments to its name.
-pub fn Tally.count(self, boot: Boot) -> Count { @counts.get(boot) else 0 }
+// A counter that nobody has mentioned has no garments to its name.
+pub fn Tally.count(self, counter: Counter) -> Count { @counts.get(counter) else 0 }
 
 pub fn Tally.total(self) -> Int {
   claim result == @exact_total()
@@ -29,24 +34,63 @@ pub fn Tally.total(self) -> Int {
 
 pub spec fn Tally.exact_total(self) -> Int { @counts.values().sum() }
 
+// The total of just some of the counters.
+pub fn Tally.subtotal(self, is_wanted: fn(Counter) -> Bool) -> Int {
+  var sum = 0
+  for counter, count in @counts {
+    if is_wanted(counter) { sum = sum.checked_add(count) else overflow() }
+  }
+
+  sum
+}
+
+// Whether two tallies have the same counts for one boot, in every shift.
+pub spec fn Tally.agrees_on(self, boot: Boot, other: Tally) -> Bool {
+  every counter: Counter {
+    if counter.boot == boot { @count(counter) == other.count(counter) }
+  }
+}
+
 // Whether this tally knows of all the work that the other does.
 pub spec fn Tally.covers(self, other: Tally) -> Bool {
-  every boot: Boot { other.count(boot) <= @count(boot) }
+  every counter: Counter { other.count(counter) <= @count(counter) }
 }
 
-pub fn Tally.add_garments(edit self, boot: Boot, garments: Count) {
-  claim @count(boot) == (old self).count(boot) + garments
-  claim every other: Boot { other == boot or @count(other) == (old self).count(other) }
+pub fn Tally.add_garments(edit self, counter: Counter, garments: Count) {
+  claim @count(counter) == (old self).count(counter) + garments
+  claim every other: Counter { other == counter or @count(other) == (old self).count(other) }
   claim @exact_total() == (old self).exact_total() + garments
 
-  @counts[boot] = @count(boot).checked_add(garments) else overflow()
+  @counts[counter] = @count(counter).checked_add(garments) else overflow()
 }
 
-// Keeps the higher count for each boot, and returns how many garments were news. Epochs are never
-// compared with each other, since a press's earlier boot may still have work to be credited.
+// Adds the garments of one boot that are known but not saved, each to its own shift. Returns how
+// many there were.
+pub fn Tally.add_unsaved(edit self, boot: Boot, known: Tally, saved: Tally) -> Int {
+  claim every counter: Counter {
+    unsaved = if counter.boot == boot { known.count(counter) - saved.count(counter) } else { 0 }
+    @count(counter) == (old self).count(counter) + max(unsaved, 0)
+  }
+
+  claim @exact_total() == (old self).exact_total() + result
+
+  var added = 0
+  for counter, count in known.counts {
+    if counter.boot == boot and count > saved.count(counter) {
+      unsaved = count - saved.count(counter)
+      @add_garments(counter, unsaved)
+      added = added.checked_add(unsaved) else overflow()
+    }
+  }
+
+  added
+}
+
+// Keeps the higher count for each counter, and returns how many garments were news. Epochs are
+// never compared with each other, since a press's earlier boot may still have work to be credited.
 pub fn Tally.merge(edit self, report: Tally) -> Int {
-  claim every boot: Boot {
-    @count(boot) == max((old self).count(boot), report.count(boot))
+  claim every counter: Counter {
+    @count(counter) == max((old self).count(counter), report.count(counter))
   }
 
   claim result >= 0 and @exact_total() == (old self).exact_total() + result
@@ -55,10 +99,10 @@ pub fn Tally.merge(edit self, report: Tally) -> Int {
   claim if (old self).covers(report) { result == 0 }
 
   var added = 0
-  for boot, count in report.counts {
-    known = @count(boot)
+  for counter, count in report.counts {
+    known = @count(counter)
     if count > known {
-      @counts[boot] = count
+      @counts[counter] = count
       added = added.checked_add(count - known) else overflow()
     }
   }
@@ -74,18 +118,18 @@ pub proof fn covering_total_is_no_less(larger: Tally, smaller: Tally) {
   covering_sum_is_no_less(larger.counts.entry_list(), smaller.counts.entry_list())
 }
 
-spec fn has_distinct_boots(entries: [MapEntry<Boot, Count>]) -> Bool {
+spec fn has_distinct_counters(entries: [MapEntry<Counter, Count>]) -> Bool {
   every i in 0..entries.size {
     every j in 0..i { entries[j].key != entries[i].key }
   }
 }
 
-// Takes one boot off the smaller side at a time, and zeroes it on the larger.
+// Takes one counter off the smaller side at a time, and zeroes it on the larger.
 proof fn covering_sum_is_no_less(
-  larger: [MapEntry<Boot, Count>],
-  smaller: [MapEntry<Boot, Count>],
+  larger: [MapEntry<Counter, Count>],
+  smaller: [MapEntry<Counter, Count>],
 ) {
-  require has_distinct_boots(smaller)
+  require has_distinct_counters(smaller)
   require every entry in smaller { entry.value <= (map_get(larger, entry.key) else 0) }
 
   claim smaller.sum(entry => entry.value) <= larger.sum(entry => entry.value)
@@ -99,38 +143,44 @@ proof fn covering_sum_is_no_less(
   }
 }
 
-// If two tallies together stay within a third for each boot, so do their totals. If they also make
-// up all of it, so do their totals.
+// If two tallies together stay within a third for each counter, so do their totals. If they also
+// make up all of it, so do their totals.
 pub proof fn parts_add_up(whole: Tally, first: Tally, second: Tally) {
-  require every boot: Boot { first.count(boot) + second.count(boot) <= whole.count(boot) }
+  require every counter: Counter {
+    first.count(counter) + second.count(counter) <= whole.count(counter)
+  }
 
   claim first.exact_total() + second.exact_total() <= whole.exact_total()
-  claim if every boot: Boot { first.count(boot) + second.count(boot) == whole.count(boot) } {
+  claim if every counter: Counter {
+    first.count(counter) + second.count(counter) == whole.count(counter)
+  } {
     first.exact_total() + second.exact_total() == whole.exact_total()
   }
 
   sums_add_up(whole.counts.entry_list(), first.counts.entry_list(), second.counts.entry_list())
 }
 
-spec fn count_in(entries: [MapEntry<Boot, Count>], boot: Boot) -> Int {
-  map_get(entries, boot) else 0
+spec fn count_in(entries: [MapEntry<Counter, Count>], counter: Counter) -> Int {
+  map_get(entries, counter) else 0
 }
 
-// Takes one boot off the whole at a time, and zeroes it in both parts.
+// Takes one counter off the whole at a time, and zeroes it in both parts.
 proof fn sums_add_up(
-  whole: [MapEntry<Boot, Count>],
-  first: [MapEntry<Boot, Count>],
-  second: [MapEntry<Boot, Count>],
+  whole: [MapEntry<Counter, Count>],
+  first: [MapEntry<Counter, Count>],
+  second: [MapEntry<Counter, Count>],
 ) {
-  require has_distinct_boots(whole) and has_distinct_boots(first) and has_distinct_boots(second)
-  require every boot: Boot {
-    count_in(first, boot) + count_in(second, boot) <= count_in(whole, boot)
+  require has_distinct_counters(whole)
+    and has_distinct_counters(first)
+    and has_distinct_counters(second)
+  require every counter: Counter {
+    count_in(first, counter) + count_in(second, counter) <= count_in(whole, counter)
   }
 
   spec parts = first.sum(entry => entry.value) + second.sum(entry => entry.value)
   claim parts <= whole.sum(entry => entry.value)
-  claim if every boot: Boot {
-    count_in(first, boot) + count_in(second, boot) == count_in(whole, boot)
+  claim if every counter: Counter {
+    count_in(first, counter) + count_in(second, counter) == count_in(whole, counter)
   } {
     parts == whole.sum(entry => entry.value)
   }
