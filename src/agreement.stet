@@ -112,7 +112,7 @@ fn Shop.report_to_all(edit self, sender: Int) {
 
 // Whether a report is in the network, with all of its sender's work.
 spec fn Shop.carries(self, report: Int, sender: Int) -> Bool {
-  @reports.get(report) is some(counts) and @is_complete(counts, sender)
+  @reports.get(report) is some(sent) and @is_complete(sent.tally, sender)
 }
 
 fn Shop.send_report(edit self, sender: Int) -> Int {
@@ -161,7 +161,7 @@ fn sent_fresh(history: [Entry], sender: Int, report: Int) -> Bool {
 // Whether the receiver merged a fresh report from the sender.
 fn got_through(history: [Entry], sender: Int, receiver: Int) -> Bool {
   any at in 0..history.size {
-    history[at] is Entry { event: :deliver(report, press), outcome: some(:merged(_)) }
+    history[at] is Entry { event: :deliver(report, press), outcome: some(:merged(_, _)) }
       and press == receiver
       and sent_fresh(history[..at], sender, report)
   }
@@ -258,7 +258,7 @@ proof fn last_entry_adds(before: [Entry], after: [Entry]) {
     every receiver: Int {
       if got_through(after, sender, receiver) {
         got_through(before, sender, receiver)
-          or (last is Entry { event: :deliver(report, press), outcome: some(:merged(_)) }
+          or (last is Entry { event: :deliver(report, press), outcome: some(:merged(_, _)) }
             and press == receiver
             and sent_fresh(before, sender, report))
       }

@@ -5,10 +5,10 @@
 // - Whenever `saving` holds a record, write it to storage, and call `confirm_save` once it's
 //   durable. Send the report that this returns to every other press.
 // - Call `tick` once in each report interval.
-// - Pass on each garment and each incoming report.
+// - Pass on each garment, each incoming report and each request to close a shift.
 import ./tally { Boot, Counter, Shift, Tally, overflow }
 
-// What a press keeps in storage. A save replaces it as a whole.
+// What a press keeps in storage. A save replaces it as a whole, and a report is a copy of it.
 pub data Record { epoch: Int, shift: Shift, tally: Tally }
 
 // The storage of a press that has never been switched on.
@@ -59,18 +59,39 @@ pub fn Press.count_garment(edit self) -> Bool {
   true
 }
 
-// Returns how many garments were news, or none if the press is still starting and isn't listening.
-pub fn Press.receive(edit self, report: Tally) -> Int? {
+// What a report told a press: how many garments were news, and the later shift that it moved to.
+pub data News { added: Int, moved_to: Shift? }
+
+// Returns none if the press is still starting and isn't listening.
+pub fn Press.receive(edit self, report: Record) -> News? {
   claim (result is not none) == old @is_ready
   claim if result is none { identical(self, old self) }
   claim if result is not none {
     every counter: Counter {
-      @tally.count(counter) == max((old @tally).count(counter), report.count(counter))
+      @tally.count(counter) == max((old @tally).count(counter), report.tally.count(counter))
     }
   }
 
   if not @is_ready { return none }
-  @tally.merge(report)
+  moved_to = if report.shift > @shift { some(report.shift) } else { none }
+  @shift = max(@shift, report.shift)
+  News { added: @tally.merge(report.tally), moved_to }
+}
+
+// A press's answer when it's asked to close a shift.
+pub type Closing =
+  | moved(to: Shift)
+  | already_closed
+  | behind(shift: Shift)  // The earlier shift that the press is in.
+  | not_running
+
+// This begins no save, so a crash before the next one makes the press forget the move.
+pub fn Press.close(edit self, shift: Shift) -> Closing {
+  if not @is_ready { return :not_running }
+  if @shift > shift { return :already_closed }
+  if @shift < shift { return :behind(@shift) }
+  @shift = shift.checked_add(1) else overflow()
+  :moved(@shift)
 }
 
 // Begins the save that leads to the next report, unless one is under way. It does so even when
@@ -87,13 +108,13 @@ pub fn Press.tick(edit self) -> Bool {
 
 // Returns the report to send, or none if no save was under way. The report is what was saved, and
 // leaves out what has been counted since, so that no crash can take back what others have heard.
-pub fn Press.confirm_save(edit self) -> Tally? {
+pub fn Press.confirm_save(edit self) -> Record? {
   claim match old @saving {
-    some(record) => result is some(report) and identical(report, record.tally) and @is_ready
+    some(record) => result is some(report) and identical(report, record) and @is_ready
     none => result is none and identical(self, old self)
   }
 
   record = try @saving.take()
   @is_ready = true
-  record.tally
+  record
 }

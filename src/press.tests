@@ -5,22 +5,28 @@ fn ready_press(number: Int, garments: Int) -> Press {
   press
 }
 
+fn report_of(number: Int, garments: Int) -> Record {
+  var press = ready_press(number, garments)
+  _ = press.tick()
+  press.confirm_save() else panic("a save was under way")
+}
+
 test "a press counts nothing until its epoch is saved" {
   var press = Press.start(1, Record.blank())
   expect press.saving?.epoch == 1
   expect not press.count_garment()
-  expect press.receive(ready_press(2, 3).tally) is none
+  expect press.receive(report_of(2, 3)) is none
   expect press.tally.total() == 0
 
   _ = press.confirm_save()
   expect press.count_garment()
-  expect press.receive(ready_press(2, 3).tally) == 3
+  expect press.receive(report_of(2, 3))?.added == 3
   expect press.tally.total() == 4
 }
 
 test "a reboot keeps the saved counts, and begins a fresh counter" {
-  var press = Press.start(1, Record { epoch: 1, shift: 1, tally: ready_press(1, 5).tally })
-  expect press.confirm_save()?.total() == 5
+  var press = Press.start(1, report_of(1, 5))
+  expect press.confirm_save()?.tally.total() == 5
   expect press.count_garment()
   expect press.tally.count(Counter { boot: Boot { press: 1, epoch: 1 }, shift: 1 }) == 5
   expect press.tally.count(Counter { boot: Boot { press: 1, epoch: 2 }, shift: 1 }) == 1
@@ -31,18 +37,39 @@ test "a garment that's finished during a save waits for the next report" {
   expect press.tick()
   expect press.count_garment()
   expect not press.tick()
-  expect press.confirm_save()?.total() == 2
+  expect press.confirm_save()?.tally.total() == 2
   expect press.confirm_save() is none
 
   expect press.tick()
-  expect press.confirm_save()?.total() == 3
+  expect press.confirm_save()?.tally.total() == 3
 }
 
 test "an idle press keeps reporting, and passes on what it has heard" {
   var press = ready_press(1, 0)
-  expect press.receive(ready_press(2, 3).tally) == 3
+  expect press.receive(report_of(2, 3))?.added == 3
   for _ in 0..2 {
     expect press.tick()
-    expect press.confirm_save()?.total() == 3
+    expect press.confirm_save()?.tally.total() == 3
   }
+}
+
+test "a press only closes the shift that it's running in, and begins no save" {
+  var press = Press.start(1, Record.blank())
+  expect press.close(1) == :not_running
+
+  _ = press.confirm_save()
+  expect press.close(2) == :behind(1)
+  expect press.close(1) == :moved(2)
+  expect press.close(1) == :already_closed
+  expect press.shift == 2 and press.saving is none
+}
+
+test "a save is in the shift where it began, and a press boots into its saved shift" {
+  var press = ready_press(1, 0)
+  _ = press.close(1)
+  _ = press.tick()
+  _ = press.close(2)
+  saved = press.confirm_save() else panic("a save was under way")
+  expect saved.shift == 2 and press.shift == 3
+  expect Press.start(1, saved).shift == 2
 }

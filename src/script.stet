@@ -1,11 +1,12 @@
 // Events as text, one on each line. A `#` begins a comment.
+import ./press { Closing }
 import ./shop { Event, Outcome }
 
 pub data NotAnEvent {}
 
 NotAnEvent is Shown {
   fn text(self) -> LogLine {
-    "expected boot P, garment P, tick P, save P, crash P [saved], deliver R to P or expire R"
+    "expected boot P, garment P, tick P, save P, crash P [saved], deliver R to P, expire R or close S at P"
   }
 }
 
@@ -23,6 +24,7 @@ pub fn parse(line: [u8]) -> Event? {
     ["crash", press, "saved"] => :crash(parse_number(press), true)
     ["deliver", report, "to", press] => :deliver(parse_number(report), parse_number(press))
     ["expire", report] => :expire(parse_number(report))
+    ["close", shift, "at", press] => :close(parse_number(shift), parse_number(press))
     else => fail NotAnEvent {}
   }
 }
@@ -39,6 +41,7 @@ fn format(event: Event) -> Text {
     :crash(press, true) => "crash {press} saved"
     :deliver(report, press) => "deliver {report} to {press}"
     :expire(report) => "expire {report}"
+    :close(shift, press) => "close {shift} at {press}"
   }
 }
 
@@ -54,9 +57,23 @@ pub fn describe(outcome: Outcome) -> Text {
     :reported(report, true) => "running, and sends report {report}"
     :reported(report, false) => "sends report {report}"
     :crashed(lost) => "loses {lost} unsaved"
-    :merged(0) => "adds nothing"
-    :merged(added) => "adds {added}"
+    :merged(added, none) => describe_credit(added)
+    :merged(added, some(shift)) => "{describe_credit(added)}, and moves to shift {shift}"
     :not_heard => "not heard, since the press isn't running"
     :expired => "gone from the network"
+    :closing(closing) => describe_closing(closing)
+  }
+}
+
+fn describe_credit(added: Int) -> Text {
+  if added == 0 { "adds nothing" } else { "adds {added}" }
+}
+
+fn describe_closing(closing: Closing) -> Text {
+  match closing {
+    :moved(shift) => "now in shift {shift}"
+    :already_closed => "already closed"
+    :behind(shift) => "not closed, since the press is in shift {shift}"
+    :not_running => "not closed, since the press isn't running"
   }
 }

@@ -2,11 +2,11 @@
 // luck of its own. A driver picks each event, so what holds here holds for every order of events.
 part agreement
 
-import ./press { Press, Record }
-import ./tally { Counter, Tally, overflow }
+import ./press { Closing, Press, Record }
+import ./tally { Counter, Shift, Tally, overflow }
 
-// Presses and reports are numbered from 1. A report is lost if it's never delivered, late if other
-// events come first, and repeated if it's delivered again.
+// Presses, reports and shifts are numbered from 1. A report is lost if it's never delivered, late
+// if other events come first, and repeated if it's delivered again.
 pub type Event =
   | boot(press: Int)
   | garment(press: Int)
@@ -15,6 +15,7 @@ pub type Event =
   | crash(press: Int, save_lands: Bool)  // Whether a save that's under way gets to storage first.
   | deliver(report: Int, press: Int)
   | expire(report: Int)  // The network has no copy of the report left.
+  | close(shift: Int, press: Int)
 
 pub type Outcome =
   | starting(epoch: Int)
@@ -24,14 +25,16 @@ pub type Outcome =
   | already_saving
   | reported(report: Int, is_first: Bool)  // A boot's first report ends its startup.
   | crashed(lost: Int)
-  | merged(added: Int)
+  | merged(added: Int, moved_to: Shift?)
   | not_heard  // The press was off or starting.
   | expired
+  | closing(Closing)
 
 // Why an event can't happen.
 pub table Impossible | message: LogLine {
   no_such_press      | "there's no such press"
   no_such_report     | "that report isn't in the network"
+  no_such_shift      | "shifts are numbered from 1"
   already_on         | "that press is already on"
   off                | "that press is off"
   not_saving         | "that press isn't saving anything"
@@ -44,14 +47,14 @@ pub type Shop {
   pub readonly stations: Map<Int, Station>,
   pub readonly pressed: Tally,  // The garments that were really pressed. No press can see this.
   pub readonly lost: Tally,     // Those of them that crashes wiped out. No press sees this either.
-  reports: Map<Int, Tally>,
+  reports: Map<Int, Record>,
   reports_sent: Int,
 }
   claim every number, station in @stations { station.is_sound(number, @pressed) }
   claim every number, _ in @reports { number <= @reports_sent }
-  claim every _, report in @reports { @pressed.covers(report) }
+  claim every _, report in @reports { @pressed.covers(report.tally) }
   // Reported work is never lost: any count that has left its press is in that press's storage.
-  claim every _, report in @reports { is_durable(report, @stations) }
+  claim every _, report in @reports { is_durable(report.tally, @stations) }
   claim every _, station in @stations { station.relies_on_saved_work(@stations) }
   // Each garment was either lost in a crash, or is still known to the press that finished it.
   claim every counter: Counter {
@@ -201,7 +204,7 @@ pub fn Shop.is_running(self, number: Int) -> Bool {
 pub spec fn Event.place(self) -> Int? {
   match self {
     :boot(press) | :garment(press) | :tick(press) | :save(press) => press
-    :crash(press, _) | :deliver(_, press) => press
+    :crash(press, _) | :deliver(_, press) | :close(_, press) => press
     :expire(_) => none
   }
 }
@@ -223,6 +226,7 @@ pub spec fn Shop.can_happen(self, event: Event) -> Bool {
     :save(number) => @stations.get(number)?.press?.saving is not none
     :deliver(report, number) => @reports.has(report) and @stations.has(number)
     :expire(report) => @reports.has(report)
+    :close(shift, number) => shift >= 1 and @stations.has(number)
   }
 }
 
@@ -358,13 +362,13 @@ pub fn Shop.apply(edit self, event: Event) -> Outcome {
       and result is :reported(report, _)
       and report == @reports_sent
       and report > old @reports_sent
-      and identical(@reports.get(report), some(record.tally))
+      and identical(@reports.get(report), some(record))
   }
 
   // A running press keeps the higher of each count, and its total rises by what was news.
   // That's nothing if the report is a repeat, or stale.
   claim if event is :deliver(report, number) and succeeds and (old self).is_running(number) {
-    sent = (old @reports)[report]
+    sent = (old @reports)[report].tally
     (old @stations)[number].press is some(before)
       and @stations[number].press is some(after)
       and (every counter: Counter {
@@ -372,7 +376,7 @@ pub fn Shop.apply(edit self, event: Event) -> Outcome {
       })
       and after.is_ready
       and identical(after.saving, before.saving)
-      and result is :merged(added)
+      and result is :merged(added, _)
       and after.tally.exact_total() == before.tally.exact_total() + added
       and (if before.tally.covers(sent) { added == 0 })
   }
@@ -396,6 +400,7 @@ pub fn Shop.apply(edit self, event: Event) -> Outcome {
     :crash(number, save_lands) => @crash(number, save_lands)
     :deliver(report, number) => @deliver(report, number)
     :expire(report) => @expire(report)
+    :close(shift, number) => @close(shift, number)
   }
 }
 
@@ -429,7 +434,7 @@ fn Shop.save(edit self, number: Int) -> Outcome {
       and press.saving is some(record)
       and identical(@stations[number].stored, record)
       and result is :reported(report, _)
-      and identical(@reports[report], record.tally)
+      and identical(@reports[report], record)
   }
 
   edit station = @stations.get(number) else fail Impossible.no_such_press
@@ -452,17 +457,24 @@ fn Shop.crash(edit self, number: Int, save_lands: Bool) -> Outcome {
 fn Shop.deliver(edit self, report_number: Int, number: Int) -> Outcome {
   // A running press comes away knowing all that the report says.
   claim if (old self).is_running(number) and (old @reports).get(report_number) is some(sent) {
-    @stations[number].press is some(receiver) and receiver.tally.covers(sent)
+    @stations[number].press is some(receiver) and receiver.tally.covers(sent.tally)
   }
 
   report = @reports.get(report_number) else fail Impossible.no_such_report
   edit station = @stations.get(number) else fail Impossible.no_such_press
   edit press = station.press else return :not_heard
-  added = press.receive(report) else return :not_heard
-  :merged(added)
+  news = press.receive(report) else return :not_heard
+  :merged(news.added, news.moved_to)
 }
 
 fn Shop.expire(edit self, report_number: Int) -> Outcome {
   if @reports.swap_remove(report_number) is none { fail Impossible.no_such_report }
   :expired
+}
+
+fn Shop.close(edit self, shift_number: Int, number: Int) -> Outcome {
+  shift = Shift.of(shift_number) else fail Impossible.no_such_shift
+  edit station = @stations.get(number) else fail Impossible.no_such_press
+  edit press = station.press else return :closing(:not_running)
+  :closing(press.close(shift))
 }

@@ -40,8 +40,8 @@ test "a crash loses just what hasn't reached storage" {
 test "a report gets its credit once, even after its sender has rebooted" {
   var shop = open_shop()
   shop.play([:garment(1), :tick(1), :save(1), :crash(1, false), :boot(1), :save(1)])
-  expect shop.apply(:deliver(3, 2)) == :merged(1)
-  expect shop.apply(:deliver(each(1, 3, 4), 2)) == :merged(0)
+  expect shop.apply(:deliver(3, 2)) == :merged(1, none)
+  expect shop.apply(:deliver(each(1, 3, 4), 2)) == :merged(0, none)
   expect shop.total_at(2) == 1
 }
 
@@ -54,6 +54,27 @@ test "reported work survives a power cut in the whole shop, though nobody heard 
   expect shop.total_at(1) == 1 and shop.total_at(2) == 1
 }
 
+test "a report from a later shift moves a press there, and a late one credits its own shift" {
+  var shop = open_shop()
+  shop.play([:garment(1), :tick(1), :save(1), :close(1, 1), :close(2, 1), :tick(1), :save(1)])
+  expect shop.apply(:deliver(4, 2)) == :merged(1, some(3))
+  expect shop.apply(:deliver(each(1, 3, 4), 2)) == :merged(0, none)
+
+  shop.play([:garment(2)])
+  known = shop.stations[2].press?.tally else panic("the press is on")
+  expect [1, 2, 3].map(shift => known.subtotal(counter => counter.shift == shift)) == [1, 0, 1]
+}
+
+test "a crash forgets an unsaved move, and loses the unsaved work of every shift" {
+  var shop = open_shop()
+  shop.play([:garment(1), :close(1, 1), :garment(1), :garment(1)])
+  expect shop.apply(:crash(1, false)) == :crashed(3)
+  expect [1, 2].map(shift => shop.lost.subtotal(counter => counter.shift == shift)) == [1, 2]
+
+  shop.play([:boot(1), :save(1)])
+  expect shop.apply(:close(2, 1)) == :closing(:behind(1))
+}
+
 test "events that can't happen are refused" {
   var shop = open_shop()
   shop.play([:crash(2, false), :expire(1)])
@@ -63,6 +84,8 @@ test "events that can't happen are refused" {
   }
 
   expect shop.apply(each(:crash(stranger, true), :deliver(2, stranger))) fails :no_such_press
+  expect shop.apply(:close(1, stranger)) fails :no_such_press
+  expect shop.apply(:close(each(0, -1), each(1, 2))) fails :no_such_shift
   expect shop.apply(:boot(1)) fails :already_on
   expect shop.apply(:save(1)) fails :not_saving
   expect shop.apply(each(:tick(2), :save(2), :crash(2, true))) fails :off
@@ -80,6 +103,7 @@ type Step =
   | crash(Number, Bool)
   | deliver(u8, Number)
   | expire(u8)
+  | close(shift: Number, Number)
   | work(Number)
   | report(Number)
 
@@ -92,6 +116,7 @@ fn Step.events(self, reports_sent: Int) -> List<Event> {
     :crash(number, save_lands) => [:crash(number, save_lands)]
     :deliver(choice, number) => [:deliver(1 + Int(choice) % max(reports_sent, 1), number)]
     :expire(choice) => [:expire(1 + Int(choice) % max(reports_sent, 1))]
+    :close(shift, number) => [:close(shift, number)]
     :work(number) => [:boot(number), :save(number), :garment(number)]
     :report(number) => [:tick(number), :save(number)]
   }
@@ -101,18 +126,20 @@ fn Step.events(self, reports_sent: Int) -> List<Event> {
 // tickets.
 type Model {
   presses: List<ModelPress> = List.filled(3, ModelPress {}),
-  reports: List<Set<Int>?> = [],  // A report is none once it has expired.
+  reports: List<Knowledge?> = [],  // A report is none once it has expired.
   pressed: Int = 0,
   lost: Int = 0,
 }
+
+data Knowledge { tickets: Set<Int> = Set(), shift: Shift = 1 }
 
 type ModelPress {
   is_on: Bool = false,
   is_ready: Bool = false,
   made: Set<Int> = Set(),
-  known: Set<Int> = Set(),
-  saving: Set<Int>? = none,
-  stored: Set<Int> = Set(),
+  known: Knowledge = Knowledge {},
+  saving: Knowledge? = none,
+  stored: Knowledge = Knowledge {},
   boots_saved: Int = 0,
 }
 
@@ -132,7 +159,7 @@ fn Model.apply(edit self, event: Event) -> Outcome? {
       if not press.is_ready { return :not_pressed }
       @pressed += 1
       press.made.add(@pressed)
-      press.known.add(@pressed)
+      press.known.tickets.add(@pressed)
       :counted
     }
     :tick(number) => {
@@ -154,23 +181,35 @@ fn Model.apply(edit self, event: Event) -> Outcome? {
       edit press = @presses[number - 1]
       if not press.is_on { return none }
       if save_lands { _ = press.land_save() }
-      lost = press.made.difference(press.stored).size
+      lost = press.made.difference(press.stored.tickets).size
       @lost += lost
       press = ModelPress { stored: press.stored, boots_saved: press.boots_saved }
       :crashed(lost)
     }
     :deliver(report, number) => {
-      tickets = try try @reports.get(report - 1)
+      sent = try try @reports.get(report - 1)
       edit press = @presses[number - 1]
       if not press.is_ready { return :not_heard }
-      added = tickets.difference(press.known).size
-      press.known.add_all(tickets)
-      :merged(added)
+      added = sent.tickets.difference(press.known.tickets).size
+      press.known.tickets.add_all(sent.tickets)
+      if sent.shift <= press.known.shift { return :merged(added, none) }
+      press.known.shift = sent.shift
+      :merged(added, some(sent.shift))
     }
     :expire(report) => {
       _ = try try @reports.get(report - 1)
       @reports[report - 1] = none
       :expired
+    }
+    :close(shift, number) => {
+      edit press = @presses[number - 1]
+      if not press.is_ready { return :closing(:not_running) }
+      if press.known.shift == shift {
+        press.known.shift += 1
+        return :closing(:moved(shift + 1))
+      }
+
+      :closing(if press.known.shift > shift { :already_closed } else { :behind(press.known.shift) })
     }
   }
 }
@@ -191,7 +230,8 @@ test "outcomes and totals match a model that tracks each garment, and agree once
       outcome = some(shop.apply(event)) catch _ { none }
       expect outcome == model.apply(event)
       for index, press in model.presses {
-        expect shop.total_at(index + 1) == if press.is_on { some(press.known.size) } else { none }
+        expect shop.total_at(index + 1)
+          == if press.is_on { some(press.known.tickets.size) } else { none }
       }
     }
   }

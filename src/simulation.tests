@@ -94,7 +94,7 @@ fn Shift.check_schedule(self, plan: Plan) {
         expect step.at < plan.shift and plan.crashes > 0
         presses[press - 1] = Timers { crash: step.at }
       }
-      :deliver(_, _) | :expire(_) => {}
+      :deliver(_, _) | :expire(_) | :close(_, _) => {}
     }
   }
 
@@ -282,7 +282,7 @@ test "an ordinary shift has every awkward kind of delivery" {
         if is_first { first_of_boot[press] = report }
       }
       (:deliver(_, _), :not_heard) => seen.add(:missed_by_a_stopped_press)
-      (:deliver(report, receiver), :merged(added)) => {
+      (:deliver(report, receiver), :merged(added, _)) => {
         sender = senders[report]
         edit earlier = heard.get_or_insert((sender, receiver), Set())
         if earlier.any(other => other >= report) {

@@ -13,7 +13,7 @@ pub type Count = Int where it >= 0
 // The one panic that the shop's events are allowed. No real shop could count this high.
 pub fn overflow() -> never { panic("a count overflowed 64 bits") }
 
-// The highest count that's known for each counter. A report has a copy of its sender's Tally.
+// The highest count that's known for each counter.
 pub type Tally { counts: Map<Counter, Count> }
 
 pub fn Tally.new() -> Tally {
