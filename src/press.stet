@@ -6,19 +6,23 @@
 //   durable. Send the report that this returns to every other press.
 // - Call `tick` once in each report interval.
 // - Pass on each garment, each incoming report and each request to close a shift.
+import ./saved_shifts { SavedShifts }
 import ./tally { Boot, Counter, Shift, Tally, overflow }
 
 // What a press keeps in storage. A save replaces it as a whole, and a report is a copy of it.
-pub data Record { epoch: Int, shift: Shift, tally: Tally }
+pub data Record { epoch: Int, shift: Shift, tally: Tally, saved_shifts: SavedShifts }
 
 // The storage of a press that has never been switched on.
-pub fn Record.blank() -> Record { Record { epoch: 0, shift: 1, tally: Tally.new() } }
+pub fn Record.blank() -> Record {
+  Record { epoch: 0, shift: 1, tally: Tally.new(), saved_shifts: SavedShifts.new() }
+}
 
 // A press's memory, all of which is gone after a crash.
 pub type Press {
   pub readonly boot: Boot,
   pub readonly shift: Shift,
   pub readonly tally: Tally,
+  pub readonly saved_shifts: SavedShifts,
   pub readonly saving: Record?,  // The save that's under way.
   pub readonly is_ready: Bool,   // Whether storage has confirmed this boot's epoch.
 }
@@ -38,6 +42,7 @@ pub fn Press.start(number: Int, stored: Record) -> Press {
     boot: Boot { press: number, epoch },
     shift: stored.shift,
     tally: stored.tally,
+    saved_shifts: stored.saved_shifts,
     saving: Record { ..stored, epoch },
     is_ready: false,
   }
@@ -75,6 +80,7 @@ pub fn Press.receive(edit self, report: Record) -> News? {
   if not @is_ready { return none }
   moved_to = if report.shift > @shift { some(report.shift) } else { none }
   @shift = max(@shift, report.shift)
+  @saved_shifts.merge(report.saved_shifts)
   News { added: @tally.merge(report.tally), moved_to }
 }
 
@@ -102,7 +108,11 @@ pub fn Press.tick(edit self) -> Bool {
   claim if result { @saving is some(record) and identical(record.tally, @tally) }
 
   if @saving is not none { return false }
-  @saving = Record { epoch: @boot.epoch, shift: @shift, tally: @tally }
+
+  // The record tells of its own save, which counts if it lands, even in a crash.
+  var saved_shifts = @saved_shifts
+  saved_shifts.note(@boot.press, @shift)
+  @saving = Record { epoch: @boot.epoch, shift: @shift, tally: @tally, saved_shifts }
   true
 }
 
@@ -116,5 +126,31 @@ pub fn Press.confirm_save(edit self) -> Record? {
 
   record = try @saving.take()
   @is_ready = true
+  @saved_shifts.note(@boot.press, record.shift)
   record
+}
+
+// A shift's garments, and each press's share of them.
+pub data Figure { total: Int, shares: List<Int> }
+
+// What a press knows of one shift.
+pub type Reading =
+  | not_begun
+  | open(Figure)
+  | waiting(Figure, presses: List<Int>)  // Those that aren't known to have saved in a later shift.
+  | final(Figure)
+
+// `presses` lists all of the shop's, in the order for the answer.
+pub fn Press.read(self, shift: Shift, presses: [Int]) -> Reading {
+  if @shift < shift { return :not_begun }
+  figure = Figure {
+    total: @tally.subtotal(counter => counter.shift == shift),
+    shares: presses.map(
+      press => @tally.subtotal(counter => counter.shift == shift and counter.boot.press == press)
+    ),
+  }
+
+  if @shift == shift { return :open(figure) }
+  awaited = presses.filter(press => @saved_shifts.at(press) <= shift)
+  if awaited.is_empty() { :final(figure) } else { :waiting(figure, awaited) }
 }

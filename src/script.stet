@@ -1,12 +1,12 @@
 // Events as text, one on each line. A `#` begins a comment.
-import ./press { Closing }
+import ./press { Closing, Figure, Reading }
 import ./shop { Event, Outcome }
 
 pub data NotAnEvent {}
 
 NotAnEvent is Shown {
   fn text(self) -> LogLine {
-    "expected boot P, garment P, tick P, save P, crash P [saved], deliver R to P, expire R or close S at P"
+    "expected boot P, garment P, tick P, save P, crash P [saved], deliver R to P, expire R, close S at P or read S at P"
   }
 }
 
@@ -25,6 +25,7 @@ pub fn parse(line: [u8]) -> Event? {
     ["deliver", report, "to", press] => :deliver(parse_number(report), parse_number(press))
     ["expire", report] => :expire(parse_number(report))
     ["close", shift, "at", press] => :close(parse_number(shift), parse_number(press))
+    ["read", shift, "at", press] => :read(parse_number(shift), parse_number(press))
     else => fail NotAnEvent {}
   }
 }
@@ -42,6 +43,7 @@ fn format(event: Event) -> Text {
     :deliver(report, press) => "deliver {report} to {press}"
     :expire(report) => "expire {report}"
     :close(shift, press) => "close {shift} at {press}"
+    :read(shift, press) => "read {shift} at {press}"
   }
 }
 
@@ -62,6 +64,8 @@ pub fn describe(outcome: Outcome) -> Text {
     :not_heard => "not heard, since the press isn't running"
     :expired => "gone from the network"
     :closing(closing) => describe_closing(closing)
+    :reading(some(reading)) => describe_reading(reading)
+    :reading(none) => "off"
   }
 }
 
@@ -76,4 +80,19 @@ fn describe_closing(closing: Closing) -> Text {
     :behind(shift) => "not closed, since the press is in shift {shift}"
     :not_running => "not closed, since the press isn't running"
   }
+}
+
+fn describe_reading(reading: Reading) -> Text {
+  match reading {
+    :not_begun => "not begun"
+    :open(figure) => "{describe_figure(figure)}, open"
+    :waiting(figure, presses) => "{describe_figure(figure)}, waiting for {join(presses, ", ")}"
+    :final(figure) => "{describe_figure(figure)}, final"
+  }
+}
+
+fn describe_figure(figure: Figure) -> Text { "{figure.total} ({join(figure.shares, " + ")})" }
+
+fn join(numbers: [Int], separator: Str) -> Text {
+  numbers.map(number => "{number}").join(separator)
 }

@@ -6,7 +6,15 @@ expect parse(each("", " \t", "# boot 1")) is none
 expect parse(" deliver  3\tto 2# late") == some(:deliver(3, 2))
 
 expect parse(
-  each("boot", "boot one", "boot 1 2", "deliver 3 2", "close 1 2", "tick 99999999999999999999")
+  each(
+    "boot",
+    "boot one",
+    "boot 1 2",
+    "deliver 3 2",
+    "close 1 2",
+    "read 1",
+    "tick 99999999999999999999",
+  )
 ) fails NotAnEvent {}
 
 expect parse([0xff]) fails NotAnEvent {}

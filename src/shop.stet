@@ -2,7 +2,7 @@
 // luck of its own. A driver picks each event, so what holds here holds for every order of events.
 part agreement
 
-import ./press { Closing, Press, Record }
+import ./press { Closing, Press, Reading, Record }
 import ./tally { Counter, Shift, Tally, overflow }
 
 // Presses, reports and shifts are numbered from 1. A report is lost if it's never delivered, late
@@ -16,6 +16,7 @@ pub type Event =
   | deliver(report: Int, press: Int)
   | expire(report: Int)  // The network has no copy of the report left.
   | close(shift: Int, press: Int)
+  | read(shift: Int, press: Int)
 
 pub type Outcome =
   | starting(epoch: Int)
@@ -29,6 +30,7 @@ pub type Outcome =
   | not_heard  // The press was off or starting.
   | expired
   | closing(Closing)
+  | reading(Reading?)  // It's none if the press is off.
 
 // Why an event can't happen.
 pub table Impossible | message: LogLine {
@@ -155,6 +157,13 @@ pub fn Shop.total_at(self, number: Int) -> Int? {
   press.tally.total()
 }
 
+// What a supervisor reads of a shift at a press, or none if it's off.
+pub fn Shop.reading_at(self, number: Int, shift: Shift) -> Reading? {
+  station = try @stations.get(number)
+  press = try station.press
+  press.read(shift, @stations.keys())
+}
+
 // Whether a press has saved all of its own work, and has heard what each press has saved of theirs.
 pub spec fn Shop.is_up_to_date(self, number: Int) -> Bool {
   @stations.get(number) is some(station)
@@ -204,7 +213,7 @@ pub fn Shop.is_running(self, number: Int) -> Bool {
 pub spec fn Event.place(self) -> Int? {
   match self {
     :boot(press) | :garment(press) | :tick(press) | :save(press) => press
-    :crash(press, _) | :deliver(_, press) | :close(_, press) => press
+    :crash(press, _) | :deliver(_, press) | :close(_, press) | :read(_, press) => press
     :expire(_) => none
   }
 }
@@ -226,7 +235,7 @@ pub spec fn Shop.can_happen(self, event: Event) -> Bool {
     :save(number) => @stations.get(number)?.press?.saving is not none
     :deliver(report, number) => @reports.has(report) and @stations.has(number)
     :expire(report) => @reports.has(report)
-    :close(shift, number) => shift >= 1 and @stations.has(number)
+    :close(shift, number) | :read(shift, number) => shift >= 1 and @stations.has(number)
   }
 }
 
@@ -401,6 +410,7 @@ pub fn Shop.apply(edit self, event: Event) -> Outcome {
     :deliver(report, number) => @deliver(report, number)
     :expire(report) => @expire(report)
     :close(shift, number) => @close(shift, number)
+    :read(shift, number) => @read(shift, number)
   }
 }
 
@@ -477,4 +487,10 @@ fn Shop.close(edit self, shift_number: Int, number: Int) -> Outcome {
   edit station = @stations.get(number) else fail Impossible.no_such_press
   edit press = station.press else return :closing(:not_running)
   :closing(press.close(shift))
+}
+
+fn Shop.read(self, shift_number: Int, number: Int) -> Outcome {
+  shift = Shift.of(shift_number) else fail Impossible.no_such_shift
+  if not @stations.has(number) { fail Impossible.no_such_press }
+  :reading(@reading_at(number, shift))
 }

@@ -1,3 +1,4 @@
+import ./press { Figure }
 import ./tally { Boot }
 
 fn Shop.play(edit self, events: [Event]) {
@@ -75,6 +76,21 @@ test "a crash forgets an unsaved move, and loses the unsaved work of every shift
   expect shop.apply(:close(2, 1)) == :closing(:behind(1))
 }
 
+test "a figure is final once every press has saved in a later shift, until a crash forgets that" {
+  var shop = open_shop()
+  shop.play([:garment(1), :garment(2), :garment(2), :close(1, 1), :tick(1), :save(1)])
+  shop.play([:tick(2), :deliver(3, 2), :save(2)])
+  figure = Figure { total: 3, shares: [1, 2] }
+
+  // Press 2's save began in shift 1, so it takes another.
+  expect shop.reading_at(2, 1) == :waiting(figure, [2])
+  shop.play([:tick(2), :save(2), :deliver(5, 1)])
+  expect shop.reading_at(each(1, 2), 1) == :final(figure)
+
+  shop.play([:crash(1, false), :boot(1)])
+  expect shop.reading_at(1, 1) == :waiting(Figure { total: 1, shares: [1, 0] }, [2])
+}
+
 test "events that can't happen are refused" {
   var shop = open_shop()
   shop.play([:crash(2, false), :expire(1)])
@@ -84,8 +100,9 @@ test "events that can't happen are refused" {
   }
 
   expect shop.apply(each(:crash(stranger, true), :deliver(2, stranger))) fails :no_such_press
-  expect shop.apply(:close(1, stranger)) fails :no_such_press
+  expect shop.apply(each(:close(1, stranger), :read(1, stranger))) fails :no_such_press
   expect shop.apply(:close(each(0, -1), each(1, 2))) fails :no_such_shift
+  expect shop.apply(:read(each(0, -1), each(1, 2))) fails :no_such_shift
   expect shop.apply(:boot(1)) fails :already_on
   expect shop.apply(:save(1)) fails :not_saving
   expect shop.apply(each(:tick(2), :save(2), :crash(2, true))) fails :off
@@ -94,7 +111,8 @@ test "events that can't happen are refused" {
 
 type Number = Int where 1 <= it <= 3
 
-// `work` and `report` are common runs of events, which get a generated history somewhere sooner.
+// `work`, `report` and `tell` are common runs of events, which get a generated history somewhere
+// sooner.
 type Step =
   | boot(Number)
   | garment(Number)
@@ -106,6 +124,7 @@ type Step =
   | close(shift: Number, Number)
   | work(Number)
   | report(Number)
+  | tell(sender: Number, receiver: Number)
 
 fn Step.events(self, reports_sent: Int) -> List<Event> {
   match self {
@@ -119,6 +138,7 @@ fn Step.events(self, reports_sent: Int) -> List<Event> {
     :close(shift, number) => [:close(shift, number)]
     :work(number) => [:boot(number), :save(number), :garment(number)]
     :report(number) => [:tick(number), :save(number)]
+    :tell(sender, receiver) => [:tick(sender), :save(sender), :deliver(reports_sent + 1, receiver)]
   }
 }
 
@@ -128,10 +148,13 @@ type Model {
   presses: List<ModelPress> = List.filled(3, ModelPress {}),
   reports: List<Knowledge?> = [],  // A report is none once it has expired.
   pressed: Int = 0,
-  lost: Int = 0,
+  lost_tickets: Set<Int> = Set(),
+  origins: Map<Int, Origin> = Map(),  // By ticket.
 }
 
-data Knowledge { tickets: Set<Int> = Set(), shift: Shift = 1 }
+data Origin { press: Int, shift: Int }
+
+data Knowledge { tickets: Set<Int> = Set(), shift: Shift = 1, saves: Set<Origin> = Set() }
 
 type ModelPress {
   is_on: Bool = false,
@@ -158,6 +181,7 @@ fn Model.apply(edit self, event: Event) -> Outcome? {
       edit press = @presses[number - 1]
       if not press.is_ready { return :not_pressed }
       @pressed += 1
+      @origins[@pressed] = Origin { press: number, shift: press.known.shift }
       press.made.add(@pressed)
       press.known.tickets.add(@pressed)
       :counted
@@ -172,7 +196,7 @@ fn Model.apply(edit self, event: Event) -> Outcome? {
     :save(number) => {
       edit press = @presses[number - 1]
       is_first = not press.is_ready
-      if not press.land_save() { return none }
+      if not press.land_save(number) { return none }
       press.is_ready = true
       @reports.push(press.stored)
       :reported(@reports.size, is_first)
@@ -180,11 +204,11 @@ fn Model.apply(edit self, event: Event) -> Outcome? {
     :crash(number, save_lands) => {
       edit press = @presses[number - 1]
       if not press.is_on { return none }
-      if save_lands { _ = press.land_save() }
-      lost = press.made.difference(press.stored.tickets).size
-      @lost += lost
+      if save_lands { _ = press.land_save(number) }
+      lost = press.made.difference(press.stored.tickets)
+      @lost_tickets.add_all(lost)
       press = ModelPress { stored: press.stored, boots_saved: press.boots_saved }
-      :crashed(lost)
+      :crashed(lost.size)
     }
     :deliver(report, number) => {
       sent = try try @reports.get(report - 1)
@@ -192,6 +216,7 @@ fn Model.apply(edit self, event: Event) -> Outcome? {
       if not press.is_ready { return :not_heard }
       added = sent.tickets.difference(press.known.tickets).size
       press.known.tickets.add_all(sent.tickets)
+      press.known.saves.add_all(sent.saves)
       if sent.shift <= press.known.shift { return :merged(added, none) }
       press.known.shift = sent.shift
       :merged(added, some(sent.shift))
@@ -211,12 +236,46 @@ fn Model.apply(edit self, event: Event) -> Outcome? {
 
       :closing(if press.known.shift > shift { :already_closed } else { :behind(press.known.shift) })
     }
+    :read(shift, number) => :reading(@read(shift, number))
   }
 }
 
+fn Model.read(self, shift: Int, number: Int) -> Reading? {
+  ModelPress { is_on, known, .. } = @presses[number - 1]
+  if not is_on { return none }
+  if known.shift < shift { return :not_begun }
+  figure = @figure(known.tickets, shift)
+  if known.shift == shift { return :open(figure) }
+
+  var awaited = List<Int>()
+  for press in 1..=3 {
+    if not known.saves.any(save => save.press == press and save.shift > shift) {
+      awaited.push(press)
+    }
+  }
+
+  if awaited.is_empty() { :final(figure) } else { :waiting(figure, awaited) }
+}
+
+fn Model.figure(self, tickets: Set<Int>, shift: Int) -> Figure {
+  shares = List.filled_by(
+    3,
+    index => tickets.count(ticket => @origins[ticket] == Origin { press: index + 1, shift }),
+  )
+  Figure { total: shares.sum(), shares }
+}
+
+// A shift's garments that no crash has lost.
+fn Model.right_figure(self, shift: Int) -> Figure {
+  @figure(Set.of(@origins.keys()).difference(@lost_tickets), shift)
+}
+
 // Returns false if no save is under way.
-fn ModelPress.land_save(edit self) -> Bool {
+fn ModelPress.land_save(edit self, number: Int) -> Bool {
   @stored = @saving.take() else return false
+  save = Origin { press: number, shift: @stored.shift }
+  @stored.saves.add(save)
+  @known.saves.add(save)
   if not @is_ready { @boots_saved += 1 }
   true
 }
@@ -237,8 +296,65 @@ test "outcomes and totals match a model that tracks each garment, and agree once
   }
 
   shop.exchange_reports()
-  expect shop.pressed.total() == model.pressed and shop.lost.total() == model.lost
-  for number in 1..=3 { expect shop.total_at(number) == model.pressed - model.lost }
+  expect shop.pressed.total() == model.pressed and shop.lost.total() == model.lost_tickets.size
+  for number in 1..=3 {
+    expect shop.total_at(number) == model.pressed - model.lost_tickets.size
+  }
+}
+
+// Checks what every press reads of every shift, and adds any final figure to those seen.
+fn Shop.check_readings(edit self, edit model: Model, edit finals: Map<Int, Figure>) {
+  for number in 1..=3 {
+    var total = 0
+    for shift in 1..=4 {
+      outcome = @apply(:read(shift, number))
+      expect outcome == model.apply(:read(shift, number))
+      match outcome {
+        :reading(some(:open(figure) | :waiting(figure, _))) => total += figure.total
+        :reading(some(:final(figure))) => {
+          total += figure.total
+          expect figure == finals.get_or_insert(shift, figure)
+        }
+        else => {}
+      }
+    }
+
+    expect total == (@total_at(number) else 0)
+  }
+
+  for shift, figure in finals { expect figure == model.right_figure(shift) }
+}
+
+// Plays some steps on both the shop and the model, and checks the readings after each event.
+fn Shop.follow(edit self, steps: [Step], edit model: Model, edit finals: Map<Int, Figure>) {
+  for step in steps {
+    for event in step.events(@reports_sent) {
+      expect (some(@apply(event)) catch _ { none }) == model.apply(event)
+      @check_readings(edit model, edit finals)
+    }
+  }
+}
+
+// Chance alone would seldom make a figure final, so rounds of reports come between the bursts.
+test "readings match the model, add up to the total, and are right for good once they're final" (
+  bursts: [(List<Step>, Bool); 5],
+) {
+  var shop = Shop.new(3), model = Model {}, finals = Map<Int, Figure>()
+  round: List<Step> = [:work(1), :work(2), :work(3), :tell(1, 2), :tell(2, 3), :tell(3, 1)]
+  shop.follow(round, edit model, edit finals)
+  for (steps, has_round) in bursts {
+    shop.follow(steps, edit model, edit finals)
+    if has_round { shop.follow(round + round, edit model, edit finals) }
+  }
+
+  // Once messages flow again, every shift whose close was saved becomes final.
+  saved_shift = model.presses.map(press => press.stored.shift).max() else 1
+  for _ in 0..2 { shop.exchange_reports() }
+  for shift in 1..saved_shift {
+    for number in 1..=3 {
+      expect shop.reading_at(number, shift) == :final(model.right_figure(shift))
+    }
+  }
 }
 
 // Runs a lull, and returns each sender and receiver between which a fresh report got through.

@@ -90,7 +90,7 @@ fn changes_a_display(outcome: Outcome) -> Bool {
     :starting(_) | :counted | :crashed(_) => true
     :merged(added, _) => added > 0
     :not_pressed | :saving | :already_saving | :reported(_, _) | :not_heard | :expired => false
-    :closing(_) => false
+    :closing(_) | :reading(_) => false
   }
 }
 
@@ -117,7 +117,7 @@ fn Simulation.follow_up(edit self, event: Event, outcome: Outcome) {
       @agenda.retain(scheduled => not is_canceled_by_crash(scheduled.event, press), is_sooner)
       @schedule(@draw(downtime), :boot(press))
     }
-    :deliver(_, _) | :expire(_) | :close(_, _) => {}
+    :deliver(_, _) | :expire(_) | :close(_, _) | :read(_, _) => {}
   }
 }
 
@@ -140,7 +140,7 @@ fn Simulation.after_boot(edit self, press: Int) {
 fn is_canceled_by_crash(event: Event, crashed: Int) -> Bool {
   match event {
     :garment(press) | :tick(press) | :save(press) => press == crashed
-    :boot(_) | :crash(_, _) | :deliver(_, _) | :expire(_) | :close(_, _) => false
+    :boot(_) | :crash(_, _) | :deliver(_, _) | :expire(_) | :close(_, _) | :read(_, _) => false
   }
 }
 

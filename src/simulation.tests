@@ -94,7 +94,7 @@ fn Shift.check_schedule(self, plan: Plan) {
         expect step.at < plan.shift and plan.crashes > 0
         presses[press - 1] = Timers { crash: step.at }
       }
-      :deliver(_, _) | :expire(_) | :close(_, _) => {}
+      :deliver(_, _) | :expire(_) | :close(_, _) | :read(_, _) => {}
     }
   }
 
