@@ -154,3 +154,10 @@ pub fn Press.read(self, shift: Shift, presses: [Int]) -> Reading {
   awaited = presses.filter(press => @saved_shifts.at(press) <= shift)
   if awaited.is_empty() { :final(figure) } else { :waiting(figure, awaited) }
 }
+
+// The latest shift that reads as final, or 0 if none does. All earlier ones do too.
+pub fn Press.last_final_shift(self, presses: [Int]) -> Int {
+  var earliest = @shift
+  for press in presses { earliest = min(earliest, @saved_shifts.at(press)) }
+  earliest - 1
+}

@@ -48,7 +48,8 @@ pub data Station { stored: Record, press: Press? }
 pub type Shop {
   pub readonly stations: Map<Int, Station>,
   pub readonly pressed: Tally,  // The garments that were really pressed. No press can see this.
-  pub readonly lost: Tally,     // Those of them that crashes wiped out. No press sees this either.
+  pub readonly lost: Tally,  // Those of them that crashes wiped out. No press sees this either.
+  pub readonly last_closed: Int = 0,  // The latest shift whose close has ever moved a press.
   reports: Map<Int, Record>,
   reports_sent: Int,
 }
@@ -162,6 +163,13 @@ pub fn Shop.reading_at(self, number: Int, shift: Shift) -> Reading? {
   station = try @stations.get(number)
   press = try station.press
   press.read(shift, @stations.keys())
+}
+
+// The totals that a press shows as final, from shift 1 on. It shows none while it's off.
+pub fn Shop.final_figures_at(self, number: Int) -> List<Int> {
+  station = @stations.get(number) else return []
+  press = station.press else return []
+  press.tally.totals_by_shift(press.last_final_shift(@stations.keys()))
 }
 
 // Whether a press has saved all of its own work, and has heard what each press has saved of theirs.
@@ -486,7 +494,9 @@ fn Shop.close(edit self, shift_number: Int, number: Int) -> Outcome {
   shift = Shift.of(shift_number) else fail Impossible.no_such_shift
   edit station = @stations.get(number) else fail Impossible.no_such_press
   edit press = station.press else return :closing(:not_running)
-  :closing(press.close(shift))
+  closing = press.close(shift)
+  if closing is :moved(_) { @last_closed = max(@last_closed, shift) }
+  :closing(closing)
 }
 
 fn Shop.read(self, shift_number: Int, number: Int) -> Outcome {

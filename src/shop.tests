@@ -305,7 +305,7 @@ test "outcomes and totals match a model that tracks each garment, and agree once
 // Checks what every press reads of every shift, and adds any final figure to those seen.
 fn Shop.check_readings(edit self, edit model: Model, edit finals: Map<Int, Figure>) {
   for number in 1..=3 {
-    var total = 0
+    var total = 0, final_figures = List<Int>()
     for shift in 1..=4 {
       outcome = @apply(:read(shift, number))
       expect outcome == model.apply(:read(shift, number))
@@ -313,6 +313,7 @@ fn Shop.check_readings(edit self, edit model: Model, edit finals: Map<Int, Figur
         :reading(some(:open(figure) | :waiting(figure, _))) => total += figure.total
         :reading(some(:final(figure))) => {
           total += figure.total
+          final_figures.push(figure.total)
           expect figure == finals.get_or_insert(shift, figure)
         }
         else => {}
@@ -320,6 +321,7 @@ fn Shop.check_readings(edit self, edit model: Model, edit finals: Map<Int, Figur
     }
 
     expect total == (@total_at(number) else 0)
+    expect @final_figures_at(number) == final_figures
   }
 
   for shift, figure in finals { expect figure == model.right_figure(shift) }

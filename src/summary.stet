@@ -1,4 +1,4 @@
-// What a run comes to: each press's work, and the total that it shows.
+// What a run comes to: each press's work, the total that it shows, and each closed shift's figure.
 import unicode
 import ./shop { Shop }
 import ./simulation { Simulation }
@@ -31,6 +31,36 @@ pub fn agreed_total(shop: Shop) -> Int? {
   if shop.stations.all((number, _) => shop.total_at(number) == total) { total } else { none }
 }
 
+// `final` is the figure that every press shows as final, or none if any press doesn't.
+pub data ClosedShift { work: Work, final: Int? }
+
+// One for each shift up to the last that was closed.
+pub fn closed_shifts(shop: Shop) -> List<ClosedShift> {
+  pressed = shop.pressed.totals_by_shift(shop.last_closed)
+  lost = shop.lost.totals_by_shift(shop.last_closed)
+  displays = shop.stations.keys().map(number => shop.final_figures_at(number))
+  List.filled_by(shop.last_closed, index => ClosedShift {
+    work: Work { pressed: pressed[index], lost: lost[index] },
+    final: agreed_figure(displays, index),
+  })
+}
+
+fn agreed_figure(displays: [List<Int>], index: Int) -> Int? {
+  first = try displays.first()
+  figure = try first.get(index)
+  if displays.all(figures => figures.get(index) == figure) { figure } else { none }
+}
+
+fn format_shifts(shop: Shop) -> Text {
+  var rows: List<List<Text>> = [["shift", "pressed", "lost", "final"]]
+  for index, shift in closed_shifts(shop) {
+    final = shift.final.map(figure => "{figure}") else "-"
+    rows.push(["{index + 1}", "{shift.work.pressed}", "{shift.work.lost}", final])
+  }
+
+  unicode.format_table(rows, [:right; 4])
+}
+
 pub fn format(shop: Shop) -> Text {
   var rows: List<List<Text>> = [["press", "epoch", "pressed", "lost", "shows"]]
   for number, station in shop.stations {
@@ -46,6 +76,7 @@ pub fn format(shop: Shop) -> Text {
 
   all = all_work(shop)
   unicode.format_table(rows, [:right; 5])
+    + (if shop.last_closed > 0 { "\n{format_shifts(shop)}" } else { "" })
     + "\nGarments: {all.pressed} pressed, {all.lost} lost in crashes.\n{verdict}"
 }
 

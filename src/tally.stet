@@ -44,6 +44,16 @@ pub fn Tally.subtotal(self, is_wanted: fn(Counter) -> Bool) -> Int {
   sum
 }
 
+// The total of each shift from 1 to `shifts`, in one pass.
+pub fn Tally.totals_by_shift(self, shifts: Count) -> List<Int> {
+  var totals = List.filled(shifts, 0)
+  for counter, count in @counts {
+    if counter.shift <= shifts { totals[counter.shift - 1] += count }
+  }
+
+  totals
+}
+
 // Whether two tallies have the same counts for one boot, in every shift.
 pub spec fn Tally.agrees_on(self, boot: Boot, other: Tally) -> Bool {
   every counter: Counter {
