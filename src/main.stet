@@ -26,7 +26,8 @@ fn simulate_shift(plan: Plan) -> u8 {
   print_ending(run)
 }
 
-// Exits with 1 if the presses don't end on the right total, which only a bug could cause.
+// Exits with 1 if the presses don't end on the right total and final figures, which only a bug
+// could cause.
 fn print_ending(run: Simulation) -> u8 {
   claim if result == 0 {
     every number, _ in run.shop.stations {
@@ -39,6 +40,10 @@ fn print_ending(run: Simulation) -> u8 {
   work = summary.all_work(run.shop)
   if summary.agreed_total(run.shop) != work.pressed - work.lost {
     return io.report(1, "presses: every press should show {work.pressed - work.lost}")
+  }
+
+  if summary.first_wrong_shift(run.shop, run.plan.shifts else 0) is some(shift) {
+    return io.report(1, "presses: not every press shows the right final figure for shift {shift}")
   }
 
   Console.print("The totals settled {run.settling_time().round_up(1s)} after the shift.")

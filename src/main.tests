@@ -432,6 +432,52 @@ test "a simulation whose presses agree on a wrong total exits with 1" with scena
   })
 }
 
+test "shifts that are too short for any work are still closed, and become final" with scenarios {
+  expected = """
+    Messages: 0 sent, 0 lost, 0 repeated.
+    Crashes: 0, including 0 during startup.
+
+    press  epoch  pressed  lost  shows
+        1      1        0     0      0
+
+    shift  pressed  lost  final
+        1        0     0      0
+        2        0     0      0
+
+    Garments: 0 pressed, 0 lost in crashes.
+    Every press shows 0.
+    The totals settled 0s after the shift.
+    """
+  with_command(() => {
+    expect run_command("simulate --presses 1 --shifts 2 --shift 2s --crashes 0")
+      == CommandResult { stdout: "{expected}\n" }
+  })
+}
+
+// A lone press always shows the right total. This stops when shift 1 is final, and shift 2 isn't.
+fn end_run_early(last_closed: Int) -> u8 {
+  var run = Simulation.new(Plan { presses: 1, shift: 1m, shifts: 2, crashes: 0 })
+  while not run.shop.is_final_everywhere(1) or run.shop.last_closed < last_closed { _ = run.step() }
+  print_ending(run)
+}
+
+fn end_before_the_last_close() -> u8 { end_run_early(last_closed: 1) }
+fn end_at_the_last_close() -> u8 { end_run_early(last_closed: 2) }
+
+fn check_second_shift_is_wrong() {
+  run = run_command("")
+  expect run.exit_code == 1
+  expect run.stderr == "presses: not every press shows the right final figure for shift 2\n"
+}
+
+test "a simulation that ends with a shift still open exits with 1" with scenarios {
+  scenarios.run(end_before_the_last_close, autostart: false, () => check_second_shift_is_wrong())
+}
+
+test "a simulation that ends with a figure that isn't final exits with 1" with scenarios {
+  scenarios.run(end_at_the_last_close, autostart: false, () => check_second_shift_is_wrong())
+}
+
 test "a trace gives each event its time and its outcome" with scenarios {
   expected = """
     boot 1               # 0:00:00.000 saving epoch 1
@@ -461,7 +507,7 @@ test "a trace gives each event its time and its outcome" with scenarios {
 expect clock_time(25h + 2m + 3s + 45ms) == "25:02:03.045"
 
 test "playing a shift's trace ends as the shift does" with scenarios {
-  options = "--seed {each(1..=3)} --shift 5m --crashes 30"
+  options = "--seed {each(1..=3)} --shift 5m --crashes 30{each("", " --shifts 3")}"
   with_command(() => {
     simulated = run_command("simulate {options}")
     played = run_command("play", input: run_command("trace {options}").stdout)
@@ -476,6 +522,7 @@ test "an option that's out of range is refused by name" with scenarios {
   (option, value) = each(
     ("--presses", "0"),
     ("--shift", "0s"),
+    ("--shifts", "0"),
     ("--report-every", "0s"),
     ("--crashes", "-1"),
     ("--loss", "101"),

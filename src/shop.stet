@@ -45,6 +45,9 @@ pub table Impossible | message: LogLine {
 // One machine. `press` is its memory, which is none while it's off.
 pub data Station { stored: Record, press: Press? }
 
+// The shift that a press is in, or will boot into.
+pub fn Station.shift(self) -> Shift { @press?.shift else @stored.shift }
+
 pub type Shop {
   pub readonly stations: Map<Int, Station>,
   pub readonly pressed: Tally,  // The garments that were really pressed. No press can see this.
@@ -170,6 +173,21 @@ pub fn Shop.final_figures_at(self, number: Int) -> List<Int> {
   station = @stations.get(number) else return []
   press = station.press else return []
   press.tally.totals_by_shift(press.last_final_shift(@stations.keys()))
+}
+
+// Whether every press shows a shift as final.
+pub fn Shop.is_final_everywhere(self, shift: Shift) -> Bool {
+  presses = @stations.keys()
+  @stations.all(
+    (_, station) => station.press is some(press) and press.last_final_shift(presses) >= shift
+  )
+}
+
+// The latest shift that any press is in, or will boot into.
+pub fn Shop.latest_shift(self) -> Shift {
+  var latest: Shift = 1
+  for _, station in @stations { latest = max(latest, station.shift()) }
+  latest
 }
 
 // Whether a press has saved all of its own work, and has heard what each press has saved of theirs.

@@ -1,9 +1,10 @@
-// Drives a shop through one shift, with garments, crashes and network faults drawn from a seed.
-// When the shift ends, so do the work, the crashes and the loss of messages.
+// Drives a shop through its shifts, with garments, crashes and network faults drawn from a seed.
+// When the last shift ends, so do the work, the crashes and the loss of messages.
 import cli
 import random { Rng }
 import ./network { Delay, Faults, Network, Percent }
 import ./shop { Event, Outcome, Shop }
+import ./supervisor { Supervisor }
 
 data Span { shortest: Duration, longest: Duration }
 
@@ -15,13 +16,15 @@ const downtime = Span { shortest: 5s, longest: 1m }
 const startup_crash_chance = 0.25
 
 pub type PressCount = Int where it >= 1, "has to be at least 1"
+pub type ShiftCount = Int where it >= 1, "has to be at least 1"
 pub type Period = Duration where it > 0s, "has to be longer than 0s"
 pub type CrashRate = Int where it >= 0, "can't be negative"
 
 pub data Plan {
   presses: PressCount = 3,     // how many presses the shop has
   seed: u64 = 1,               // the same seed gives the same run
-  shift: Period = 8h,          // how long the presses work
+  shift: Period = 8h,          // how long the presses work in a shift
+  shifts: ShiftCount? = none,  // work N shifts and close each (default: one, left open)
   report_every: Period = 30s,  // how often a press saves its counts and reports them
   crashes: CrashRate = 2,      // about how often a running press crashes in an hour
   loss: Percent = 20,          // the percentage of messages that are lost during the shift
@@ -31,7 +34,9 @@ pub data Plan {
 
 Plan is cli.Cli
 
-// An event that has happened, and when, counted from the start of the shift.
+fn Plan.end_of_work(self) -> Duration { @shift * (@shifts else 1) }
+
+// An event that has happened, and when, counted from the start of the first shift.
 pub data Step { at: Duration, event: Event, outcome: Outcome }
 
 // Events that are due together happen in the order that they were scheduled.
@@ -44,7 +49,8 @@ pub type Simulation {
   pub readonly network: Network,
   pub readonly crashes: Int = 0,
   pub readonly startup_crashes: Int = 0,
-  plan: Plan,
+  pub readonly plan: Plan,
+  supervisor: Supervisor,
   rng: Rng,
   agenda: Heap<Scheduled> = Heap(),
   events_scheduled: Int = 0,
@@ -55,11 +61,13 @@ pub type Simulation {
 pub fn Simulation.new(plan: Plan) -> Simulation {
   faults = Faults { loss: plan.loss, repeat: plan.repeat, max_delay: plan.max_delay }
 
-  // The network has a stream of its own, so that its faults don't alter the work or the crashes.
+  // The network and the supervisor have their own streams, so as not to alter the work or the
+  // crashes.
   var simulation = Simulation {
     shop: Shop.new(plan.presses),
     network: Network.new(faults, random.stream(plan.seed, 1)),
     plan,
+    supervisor: Supervisor.new(plan.shifts else 0, plan.shift, random.stream(plan.seed, 2)),
     rng: random.stream(plan.seed, 0),
   }
 
@@ -69,7 +77,7 @@ pub fn Simulation.new(plan: Plan) -> Simulation {
 
 // Runs the next event. Returns none once the last report has left the network.
 pub fn Simulation.step(edit self) -> Step? {
-  Scheduled { at, event, .. } = try @agenda.pop(is_sooner)
+  (at, event) = try @next_event()
   @now = at
   if event is :crash(press, _) {
     @crashes += 1
@@ -78,12 +86,26 @@ pub fn Simulation.step(edit self) -> Step? {
 
   outcome = @shop.apply(event) catch _ { panic("an impossible event was scheduled") }
   if changes_a_display(outcome) { @last_change = at }
+  @supervisor.observe(outcome, @shop)
   @follow_up(event, outcome)
   Step { at, event, outcome }
 }
 
-// How long the totals went on changing after the shift.
-pub fn Simulation.settling_time(self) -> Duration { max(@last_change - @plan.shift, 0s) }
+// A close comes before anything else that's due, so its press is still running when it happens.
+fn Simulation.next_event(edit self) -> (Duration, Event)? {
+  if @supervisor.due() is some(due)
+      and @agenda.peek() is some(soonest)
+      and due <= soonest.at
+      and @supervisor.choose_close(@shop) is some(close) {
+    return (max(due, @now), close)
+  }
+
+  Scheduled { at, event, .. } = try @agenda.pop(is_sooner)
+  (at, event)
+}
+
+// How long the totals went on changing after the last shift.
+pub fn Simulation.settling_time(self) -> Duration { max(@last_change - @plan.end_of_work(), 0s) }
 
 fn changes_a_display(outcome: Outcome) -> Bool {
   match outcome {
@@ -100,10 +122,7 @@ fn Simulation.follow_up(edit self, event: Event, outcome: Outcome) {
     :garment(press) => @schedule_garment(press)
     :tick(press) => {
       if outcome is :saving { @schedule(@draw(save_time), :save(press)) }
-
-      // A real press would tick forever. The run only needs one report after all are back up.
-      all_running_by = @plan.shift + downtime.longest + save_time.longest
-      if @now < all_running_by { @schedule(@plan.report_every, :tick(press)) }
+      if @needs_more_reports() { @schedule(@plan.report_every, :tick(press)) }
     }
     :save(press) => {
       :reported(report, is_first) = outcome else panic("every save ends in a report")
@@ -121,6 +140,13 @@ fn Simulation.follow_up(edit self, event: Event, outcome: Outcome) {
   }
 }
 
+// A real press would tick forever. The run only needs one report after all are back up, and as many
+// more as make the last shift final.
+fn Simulation.needs_more_reports(self) -> Bool {
+  all_running_by = @plan.end_of_work() + downtime.longest + save_time.longest
+  @now < all_running_by or (@plan.shifts is some(last) and not @shop.is_final_everywhere(last))
+}
+
 // Schedules the save of the new epoch, and the crash that will end this boot.
 fn Simulation.after_boot(edit self, press: Int) {
   startup = @draw(save_time)
@@ -133,7 +159,7 @@ fn Simulation.after_boot(edit self, press: Int) {
     @draw_wait(1h / @plan.crashes)
   }
 
-  @schedule_in_shift(uptime, :crash(press, @rng.chance(0.5)))
+  @schedule_during_work(uptime, :crash(press, @rng.chance(0.5)))
 }
 
 // A press's work, timer and save die with it. Reports that are in the network carry on.
@@ -145,7 +171,7 @@ fn is_canceled_by_crash(event: Event, crashed: Int) -> Bool {
 }
 
 fn Simulation.broadcast(edit self, report: Int, sender: Int) {
-  if @now >= @plan.shift { @network.heal() }
+  if @now >= @plan.end_of_work() { @network.heal() }
 
   var longest_delay = 0s
   for receiver in 1..=@plan.presses {
@@ -160,11 +186,11 @@ fn Simulation.broadcast(edit self, report: Int, sender: Int) {
 }
 
 fn Simulation.schedule_garment(edit self, press: Int) {
-  @schedule_in_shift(@draw(garment_time), :garment(press))
+  @schedule_during_work(@draw(garment_time), :garment(press))
 }
 
-fn Simulation.schedule_in_shift(edit self, wait: Duration, event: Event) {
-  if @now + wait < @plan.shift { @schedule(wait, event) }
+fn Simulation.schedule_during_work(edit self, wait: Duration, event: Event) {
+  if @now + wait < @plan.end_of_work() { @schedule(wait, event) }
 }
 
 fn Simulation.schedule(edit self, wait: Duration, event: Event) {

@@ -1,8 +1,14 @@
 import ./network { Traffic }
+import ./press { Figure }
 import ./summary
 
 // A simulation that has ended, and all that happened in it.
 data Shift { simulation: Simulation, steps: List<Step> }
+
+// When work, crashes and loss should stop.
+fn last_shift_end(plan: Plan) -> Duration {
+  if plan.shifts is some(shifts) { plan.shift * shifts } else { plan.shift }
+}
 
 // Runs a shift, and checks the shop's rules against what its events add up to.
 fn check_shift(plan: Plan) -> Shift {
@@ -41,7 +47,7 @@ fn check_shift(plan: Plan) -> Shift {
 
   for press in 1..=plan.presses { expect simulation.shop.total_at(press) == pressed - lost }
   expect summary.all_work(simulation.shop) == summary.Work { pressed, lost }
-  expect simulation.settling_time() == max(last_change - plan.shift, 0s)
+  expect simulation.settling_time() == max(last_change - last_shift_end(plan), 0s)
   expect simulation.settling_time() <= 61s + plan.report_every + plan.max_delay
 
   shift = Shift { simulation, steps }
@@ -76,7 +82,7 @@ fn Shift.check_schedule(self, plan: Plan) {
       }
       :garment(press) => {
         edit last = presses[press - 1]
-        expect step.at < plan.shift and step.comes_after(last.garment, 5s, 25s)
+        expect step.at < last_shift_end(plan) and step.comes_after(last.garment, 5s, 25s)
         last.garment = step.at
       }
       :tick(press) => {
@@ -91,19 +97,20 @@ fn Shift.check_schedule(self, plan: Plan) {
         if last.tick is none { last = Timers { garment: step.at, tick: step.at } }
       }
       :crash(press, _) => {
-        expect step.at < plan.shift and plan.crashes > 0
+        expect step.at < last_shift_end(plan) and plan.crashes > 0
         presses[press - 1] = Timers { crash: step.at }
       }
-      :deliver(_, _) | :expire(_) | :close(_, _) | :read(_, _) => {}
+      :close(_, _) => expect plan.shifts is not none
+      :deliver(_, _) | :expire(_) | :read(_, _) => {}
     }
   }
 
   // Every press ends up running, and works until the shift is over.
   for last in presses {
-    expect last.save_began is none and last.garment is some(at) and at + 25s >= plan.shift
+    expect last.save_began is none and last.garment is some(at) and at + 25s >= last_shift_end(plan)
 
     // Its last report waits for a press that crashes as the shift ends, and is slowest to restart.
-    expect last.tick is some(tick) and tick >= plan.shift + 60s + 500ms
+    expect last.tick is some(tick) and tick >= last_shift_end(plan) + 60s + 500ms
   }
 }
 
@@ -177,7 +184,7 @@ fn Shift.check_messages(self, plan: Plan) {
     expect message.delays.all(delay => 0s <= delay <= plan.max_delay)
 
     // Loss stops just as the shift ends, and repeats don't.
-    loss = if message.sent_at < plan.shift { plan.loss } else { 0 }
+    loss = if message.sent_at < last_shift_end(plan) { plan.loss } else { 0 }
     match message.delays.size {
       0 => expect loss > 0
       1 => expect loss < 100 and plan.repeat < 100
@@ -389,4 +396,105 @@ test "the seed decides both the work and the network's luck" {
     shifts.map(shift => shift.steps.first_where(step => step.event is :garment(_))?.at)
   expect first_garments[0] != first_garments[2]
   expect shifts[0].messages()[0].delays != shifts[2].messages()[0].delays
+}
+
+// Runs some shifts, and checks their closes and figures too. Returns the outcome of each close.
+fn check_shifts(plan: Plan) -> List<Outcome> {
+  shifts = plan.shifts else panic("the plan has no shifts to close")
+  steps = check_shift(plan).steps
+  var replay = Shop.new(plan.presses), now = 0s
+  var in_shift = Map<Int, Int>()    // By press, as far as the outcomes tell.
+  var kept = Map<Int, List<Int>>()  // By press, the shift of each garment that hasn't been lost.
+  var all_final_at: Duration? = none
+  for step in steps {
+    // Time only passes with a shift overdue if no running press could close it.
+    overdue = replay.latest_shift()
+    if step.at > now and overdue <= shifts and step.at > plan.shift * overdue {
+      expect not replay.stations.any(
+        (number, station) => replay.is_running(number) and station.shift() == overdue
+      )
+    }
+
+    now = step.at
+    if step.event is :close(shift, press) {
+      expect shift == overdue and shift <= shifts and now >= plan.shift * shift
+      expect replay.is_running(press)
+    }
+
+    _ = replay.apply(step.event)
+    match (step.event, step.outcome) {
+      (:boot(press), _) => in_shift[press] = replay.stations[press].stored.shift
+      (:close(_, press), :closing(:moved(shift))) => in_shift[press] = shift
+      (:deliver(_, press), :merged(_, some(shift))) => in_shift[press] = shift
+      (:garment(press), _) => kept.get_or_insert(press, []).push(in_shift[press])
+      (:crash(press, _), :crashed(lost)) => for _ in 0..lost { _ = kept[press].pop() }
+      else => {}
+    }
+
+    if all_final_at is none and replay.is_final_everywhere(shifts) { all_final_at = now }
+  }
+
+  for shift in 1..=shifts {
+    shares =
+      List.filled_by(plan.presses, index => kept.get(index + 1)?.count(it => it == shift) else 0)
+    figure = Figure { total: shares.sum(), shares }
+    for press in 1..=plan.presses { expect replay.reading_at(press, shift) == :final(figure) }
+  }
+
+  // README.md's limit: two rounds of reports, after the time for a crashed press to come back.
+  comeback = if plan.crashes > 0 { 61s } else if plan.shift * shifts < 500ms { 500ms } else { 0s }
+  round = plan.report_every + 1s + plan.max_delay
+  expect all_final_at is some(at) and at <= last_shift_end(plan) + comeback + round * 2
+  expect summary.first_wrong_shift(replay, shifts) is none
+
+  steps.filter(step => step.event is :close(_, _)).map(step => step.outcome)
+}
+
+type FewShifts = Int where 1 <= it <= 5
+
+test "every shift is closed on time, and ends final and right at every press" (
+  presses: FewPresses,
+  shifts: FewShifts,
+  shift_seconds: u8,
+  seed: u64,
+  crashes: u8,
+  loss: Percent,
+  delay_seconds: u8,
+) {
+  shift = 1us + Int(shift_seconds) * 1s
+  max_delay = Int(delay_seconds) * 1s
+  _ = check_shifts(Plan { presses, seed, shift, shifts, crashes, loss, max_delay })
+}
+
+test "shifts become final at the extremes" {
+  (report_every, max_delay) =
+    each((200ms, 0s), (200ms, 1m), (30s, 10h), (1000h, 0s), (1000h, 1000h))
+  (shift, crashes, loss) = (each(1us, 1m), each(0, 60, Int.max_value()), each(0, 100))
+  _ = check_shifts(Plan { shift, shifts: 3, report_every, max_delay, crashes, loss })
+}
+
+test "shifts become final once simulated time has run out" {
+  forever = Duration.from_ms(Int.max_value())
+  _ = check_shifts(Plan {
+    shift: 1m,
+    shifts: 2,
+    report_every: forever,
+    max_delay: each(0s, forever),
+    crashes: 30,
+  })
+}
+
+test "the supervisor retries closes that are refused, and those that are forgotten" {
+  closes = check_shifts(Plan { shift: 1m, shifts: 30, crashes: 60 })
+  expect closes.any(outcome => outcome is :closing(:behind(_)))
+  expect closes.count(outcome => outcome is :closing(:moved(_))) > 30
+}
+
+test "closing shifts doesn't alter the work or the crashes" (seed: u64) {
+  plan = Plan { seed, shift: 6m, crashes: 30 }
+  [whole, split] = [plan, Plan { ..plan, shift: 2m, shifts: 3 }].map(each_plan => {
+    check_shift(each_plan).steps.filter(step => step.event is :garment(_) | :crash(_, _))
+  }) else panic("there are two plans")
+
+  expect whole == split
 }

@@ -51,6 +51,17 @@ fn agreed_figure(displays: [List<Int>], index: Int) -> Int? {
   if displays.all(figures => figures.get(index) == figure) { figure } else { none }
 }
 
+// The first of a run's shifts that some press doesn't show as final, with the right figure.
+pub fn first_wrong_shift(shop: Shop, shifts: Int) -> Int? {
+  closed = closed_shifts(shop)
+  for index in 0..shifts {
+    is_right = closed.get(index) is some(row) and row.final == row.work.pressed - row.work.lost
+    if not is_right { return index + 1 }
+  }
+
+  none
+}
+
 fn format_shifts(shop: Shop) -> Text {
   var rows: List<List<Text>> = [["shift", "pressed", "lost", "final"]]
   for index, shift in closed_shifts(shop) {
