@@ -108,9 +108,10 @@ pub fn Tally.merge(edit self, report: Tally) -> Int {
   // A repeated or stale report adds nothing.
   claim if (old self).covers(report) { result == 0 }
 
-  var added = 0
+  var added = 0, position = 0
   for counter, count in report.counts {
-    known = @count(counter)
+    known = @count_with_hint(counter, position)
+    position += 1
     if count > known {
       @counts[counter] = count
       added = added.checked_add(count - known) else overflow()
@@ -118,6 +119,15 @@ pub fn Tally.merge(edit self, report: Tally) -> Int {
   }
 
   added
+}
+
+// Presses learn of counters in much the same order, so most have the same position in a report as
+// they do here. Looking there first saves most of a merge's hashing.
+fn Tally.count_with_hint(self, counter: Counter, position: Int) -> Count {
+  claim result == @count(counter)
+
+  is_there = 0 <= position < @counts.size and @counts.key_at(position) == counter
+  if is_there { @counts.value_at(position) } else { @count(counter) }
 }
 
 pub proof fn covering_total_is_no_less(larger: Tally, smaller: Tally) {
