@@ -416,6 +416,59 @@ pub fn Shop.apply(edit self, event: Event) -> Outcome {
       and (if before.tally.covers(sent) { added == 0 })
   }
 
+  // A press boots into its saved shift, and only leaves it for a close or a report.
+  claim if event is :boot(number) | :garment(number) | :tick(number) | :save(number) and succeeds {
+    @stations[number].shift() == (old @stations)[number].shift()
+  }
+
+  // A save is in the shift where it began.
+  claim if event is :boot(number) | :tick(number)
+      and succeeds
+      and result is :starting(_) | :saving {
+    @stations[number].press?.saving?.shift == @stations[number].shift()
+  }
+
+  // A report from a later shift moves a running press there, and no other report moves it.
+  claim if event is :deliver(report, number) and succeeds and (old self).is_running(number) {
+    (before, sent) = ((old @stations)[number].shift(), (old @reports)[report].shift)
+    @stations[number].shift() == max(before, sent)
+      and result is :merged(_, moved_to)
+      and moved_to == if sent > before { some(sent) } else { none }
+  }
+
+  // A close moves a press that's running in that shift to the next, and begins no save. Any other
+  // close changes nothing.
+  claim if event is :close(shift, number) and succeeds {
+    was = (old @stations)[number]
+    if (old self).is_running(number) and was.shift() == shift {
+      was.press is some(before)
+        and @stations[number].press is some(after)
+        and identical((after.tally, after.saving), (before.tally, before.saving))
+        and after.is_ready
+        and after.shift == shift + 1
+        and result == :closing(:moved(after.shift))
+        and @last_closed == max(old @last_closed, shift)
+    } else {
+      identical(self, old self)
+        and result == :closing(
+          if not @is_running(number) {
+            :not_running
+          } else if was.shift() > shift {
+            :already_closed
+          } else {
+            :behind(was.shift())
+          }
+        )
+    }
+  }
+
+  claim event is :close(_, _) or @last_closed == old @last_closed
+
+  // A read changes nothing.
+  claim if event is :read(shift, number) and succeeds {
+    identical(self, old self) and result == :reading(@reading_at(number, shift))
+  }
+
   // A report stays as it was sent until it expires, so a repeat says the same as the first copy.
   claim every number, report in old @reports {
     event == :expire(number) or identical(@reports.get(number), some(report))
