@@ -1,8 +1,9 @@
 // A whole shop: its presses, their storage and the reports in the network. It has no clock and no
 // luck of its own. A driver picks each event, so what holds here holds for every order of events.
-part agreement
+part agreement, figures
 
-import ./press { Closing, Press, Reading, Record }
+import ./press { Closing, Figure, Press, Reading, Record }
+import ./saved_shifts { SavedShifts }
 import ./tally { Counter, Shift, Tally, overflow }
 
 // Presses, reports and shifts are numbered from 1. A report is lost if it's never delivered, late
@@ -66,6 +67,13 @@ pub type Shop {
   claim every counter: Counter {
     @pressed.count(counter) == @lost.count(counter) + kept_count(counter, @stations)
   }
+  // What a press knows of others' saves is true, and comes with their work in earlier shifts.
+  claim every _, report in @reports { have_landed(report.saved_shifts, @stations) }
+  claim every number, station in @stations { station.tells_of_real_saves(number, @stations) }
+  claim every _, report in @reports {
+    has_finished_work(report.saved_shifts, report.tally, @pressed, @lost)
+  }
+  claim every _, station in @stations { station.has_finished_work(@pressed, @lost) }
 
 // A count in the storage of the press that did the work.
 spec fn saved_count(counter: Counter, stations: Map<Int, Station>) -> Int {
@@ -300,6 +308,7 @@ pub fn Shop.apply(edit self, event: Event) -> Outcome {
   claim every number, was in old @stations {
     @stations.get(number) is some(now)
       and now.stored.epoch >= was.stored.epoch
+      and now.stored.shift >= was.stored.shift
       and now.stored.tally.covers(was.stored.tally)
   }
 
@@ -463,6 +472,9 @@ pub fn Shop.apply(edit self, event: Event) -> Outcome {
   }
 
   claim event is :close(_, _) or @last_closed == old @last_closed
+
+  // Once every press has saved in a later shift, no garment is pressed in it or lost from it.
+  claim @keeps_finished_shifts(old self)
 
   // A read changes nothing.
   claim if event is :read(shift, number) and succeeds {

@@ -1,4 +1,3 @@
-import ./press { Figure }
 import ./tally { Boot }
 
 fn Shop.play(edit self, events: [Event]) {

@@ -36,12 +36,27 @@ pub spec fn Tally.exact_total(self) -> Int { @counts.values().sum() }
 
 // The total of just some of the counters.
 pub fn Tally.subtotal(self, is_wanted: fn(Counter) -> Bool) -> Int {
+  claim result == sum_where(@counts.entry_list(), is_wanted)
+
   var sum = 0
   for counter, count in @counts {
     if is_wanted(counter) { sum = sum.checked_add(count) else overflow() }
   }
 
   sum
+}
+
+pub spec fn Tally.shift_total(self, shift: Shift) -> Int {
+  sum_where(@counts.entry_list(), counter => counter.shift == shift)
+}
+
+// One press's part of a shift's total.
+pub spec fn Tally.share(self, shift: Shift, press: Int) -> Int {
+  sum_where(@counts.entry_list(), counter => counter.shift == shift and counter.boot.press == press)
+}
+
+spec fn sum_where(entries: [MapEntry<Counter, Count>], is_wanted: fn(Counter) -> Bool) -> Int {
+  entries.sum(entry => if is_wanted(entry.key) { entry.value } else { 0 })
 }
 
 // The total of each shift from 1 to `shifts`, in one pass.
@@ -213,5 +228,86 @@ proof fn sums_add_up(
   } else {
     covering_sum_is_no_less(whole, first)
     covering_sum_is_no_less(whole, second)
+  }
+}
+
+// If two tallies make up a third for each counter of a shift, they make up its total and its
+// shares.
+pub proof fn shift_parts_add_up(whole: Tally, first: Tally, second: Tally, shift: Shift) {
+  spec adds_up = every counter: Counter {
+    if counter.shift == shift {
+      first.count(counter) + second.count(counter) == whole.count(counter)
+    }
+  }
+
+  claim if adds_up {
+    first.shift_total(shift) + second.shift_total(shift) == whole.shift_total(shift)
+  }
+
+  claim every press: Int {
+    if adds_up {
+      first.share(shift, press) + second.share(shift, press) == whole.share(shift, press)
+    }
+  } by {
+    if adds_up {
+      subtotals_add_up(
+        whole.counts.entry_list(),
+        first.counts.entry_list(),
+        second.counts.entry_list(),
+        counter => counter.shift == shift and counter.boot.press == press,
+      )
+    }
+  }
+
+  if adds_up {
+    subtotals_add_up(
+      whole.counts.entry_list(),
+      first.counts.entry_list(),
+      second.counts.entry_list(),
+      counter => counter.shift == shift,
+    )
+  }
+}
+
+// Takes one counter off the whole at a time, as `sums_add_up` does.
+proof fn subtotals_add_up(
+  whole: [MapEntry<Counter, Count>],
+  first: [MapEntry<Counter, Count>],
+  second: [MapEntry<Counter, Count>],
+  is_wanted: fn(Counter) -> Bool,
+) {
+  require has_distinct_counters(whole)
+    and has_distinct_counters(first)
+    and has_distinct_counters(second)
+  require every counter: Counter {
+    if is_wanted(counter) {
+      count_in(first, counter) + count_in(second, counter) == count_in(whole, counter)
+    }
+  }
+
+  claim sum_where(first, is_wanted) + sum_where(second, is_wanted) == sum_where(whole, is_wanted)
+  decreases whole.size
+
+  if whole.last() is some(last) {
+    rest = whole[..whole.size - 1]
+    subtotals_add_up(
+      rest,
+      map_with_entry(first, last.key, 0),
+      map_with_entry(second, last.key, 0),
+      is_wanted,
+    )
+  } else {
+    prove every entry in first { entry.value == count_in(first, entry.key) }
+    prove every entry in second { entry.value == count_in(second, entry.key) }
+    prove every entry in first {
+      if is_wanted(entry.key) { entry.value == 0 }
+    }
+
+    prove every entry in second {
+      if is_wanted(entry.key) { entry.value == 0 }
+    }
+
+    prove sum_where(first, is_wanted) == 0
+    prove sum_where(second, is_wanted) == 0
   }
 }

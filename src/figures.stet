@@ -1,0 +1,131 @@
+// Why a figure that's shown as final is right, and stays right.
+part of shop
+
+// A shift's garments pressed, less those lost in crashes.
+pub spec fn Shop.right_figure(self, shift: Shift) -> Int {
+  @pressed.shift_total(shift) - @lost.shift_total(shift)
+}
+
+// Whether a figure has that total, and the same for each press's share of it.
+pub spec fn Shop.is_right(self, figure: Figure, shift: Shift) -> Bool {
+  figure.total == @right_figure(shift)
+    and figure.shares.size == @stations.size
+    and (every index, owner in @stations.keys() {
+      figure.shares[index] == @pressed.share(shift, owner) - @lost.share(shift, owner)
+    })
+}
+
+// Whether every press has saved in a later shift, so that none can come back to this one.
+pub spec fn Shop.has_left(self, shift: Shift) -> Bool {
+  every _, station in @stations { station.stored.shift > shift }
+}
+
+spec fn stored_shift(number: Int, stations: Map<Int, Station>) -> Int {
+  if stations.get(number) is some(station) { station.stored.shift } else { 1 }
+}
+
+// Word of a save never travels without all of that press's work in earlier shifts.
+spec fn has_finished_work(
+  saved_shifts: SavedShifts,
+  counts: Tally,
+  pressed: Tally,
+  lost: Tally,
+) -> Bool {
+  every counter: Counter {
+    if counter.shift < saved_shifts.at(counter.boot.press) {
+      counts.count(counter) >= pressed.count(counter) - lost.count(counter)
+    }
+  }
+}
+
+// Whether each save that's told of has really reached its press's storage.
+spec fn have_landed(saved_shifts: SavedShifts, stations: Map<Int, Station>) -> Bool {
+  every number: Int { saved_shifts.at(number) <= stored_shift(number, stations) }
+}
+
+spec fn Station.has_finished_work(self, pressed: Tally, lost: Tally) -> Bool {
+  has_finished_work(@stored.saved_shifts, @stored.tally, pressed, lost)
+    and (if @press is some(press) {
+      has_finished_work(press.saved_shifts, press.tally, pressed, lost)
+        and (if press.saving is some(record) {
+          has_finished_work(record.saved_shifts, record.tally, pressed, lost)
+        })
+    })
+}
+
+// Of the saves that a station tells of, only the one under way may not have landed.
+spec fn Station.tells_of_real_saves(self, number: Int, stations: Map<Int, Station>) -> Bool {
+  have_landed(@stored.saved_shifts, stations)
+    and @stored.saved_shifts.at(number) == @stored.shift
+    and (if @press is some(press) {
+      have_landed(press.saved_shifts, stations)
+        and press.saved_shifts.at(number) == @stored.shift
+        and @stored.shift <= press.shift
+        and (if press.saving is some(record) {
+          @stored.shift <= record.shift <= press.shift
+            and record.saved_shifts.at(number) == record.shift
+            and (every other: Int {
+              other == number or record.saved_shifts.at(other) <= stored_shift(other, stations)
+            })
+        })
+    })
+}
+
+// A figure that's shown as final is right, both then and in any later state of the shop.
+pub proof fn final_figure_is_right(shop: Shop, later: Shop, number: Int, shift: Shift) {
+  claim if later.keeps_finished_shifts(shop)
+      and shop.reading_at(number, shift) is some(:final(figure)) {
+    later.is_right(figure, shift)
+  }
+
+  if shop.stations.get(number)?.press is some(press) {
+    tally.shift_parts_add_up(later.pressed, press.tally, later.lost, shift)
+  }
+}
+
+// Applies events in any order, and skips those that can't happen. The program never calls this.
+pub fn Shop.run_events(edit self, events: [Event]) {
+  // A figure that was shown as final is still right.
+  claim every shift: Shift {
+    every number: Int {
+      if (old self).reading_at(number, shift) is some(:final(figure)) { @is_right(figure, shift) }
+    }
+  } by {
+    final_figure_is_right(old self, self, number, shift)
+  }
+
+  // No press shows another final figure for that shift, whatever crashes came between.
+  claim every shift: Shift {
+    every first: Int {
+      every second: Int {
+        if (old self).reading_at(first, shift) is some(:final(earlier))
+            and @reading_at(second, shift) is some(:final(later)) {
+          later == earlier
+        }
+      }
+    }
+  } by {
+    final_figure_is_right(old self, self, first, shift)
+    final_figure_is_right(self, self, second, shift)
+  }
+
+  for event in events {
+    invariant @keeps_finished_shifts(old self)
+
+    _ = @apply(event) catch _ { continue }
+  }
+}
+
+// Whether each shift that every press had left is still left, with the same garments.
+pub spec fn Shop.keeps_finished_shifts(self, earlier: Shop) -> Bool {
+  @stations.keys() == earlier.stations.keys()
+    and (every shift: Shift {
+      if earlier.has_left(shift) { @has_left(shift) }
+    })
+    and (every counter: Counter {
+      if earlier.has_left(counter.shift) {
+        @pressed.count(counter) == earlier.pressed.count(counter)
+          and @lost.count(counter) == earlier.lost.count(counter)
+      }
+    })
+}
