@@ -1,4 +1,4 @@
-// Why a figure that's shown as final is right, and stays right.
+// Why a figure that's shown as final is right and stays right, and why shifts add up.
 part of shop
 
 // A shift's garments pressed, less those lost in crashes.
@@ -69,6 +69,39 @@ spec fn Station.tells_of_real_saves(self, number: Int, stations: Map<Int, Statio
             })
         })
     })
+}
+
+spec fn Station.has_no_later_work(self) -> Bool {
+  @stored.tally.ends_by(@stored.shift)
+    and (if @press is some(press) {
+      press.tally.ends_by(press.shift)
+        and (if press.saving is some(record) { record.tally.ends_by(record.shift) })
+    })
+}
+
+// Whether a reading gives the press's count for the shift, and the state that the shift is in.
+pub spec fn tells_of(reading: Reading, press: Press, shift: Shift, presses: [Int]) -> Bool {
+  total = press.tally.shift_total(shift)
+  awaited = presses.filter(other => press.saved_shifts.at(other) <= shift)
+  match reading {
+    :not_begun => press.shift < shift
+    :open(figure) => figure.total == total and press.shift == shift
+    :waiting(figure, named) =>
+      figure.total == total and press.shift > shift and named == awaited and named.size > 0
+    :final(figure) => figure.total == total and press.shift > shift and awaited.size == 0
+  }
+}
+
+// Every garment counts in just one shift, so the shifts that a press has begun add up to its total.
+pub proof fn shifts_add_up_to_the_total(shop: Shop, number: Int) {
+  claim if shop.stations.get(number)?.press is some(press) {
+    shop.total_at(number) is some(total)
+      and total == range_list(0, press.shift).sum(index => press.tally.shift_total(index + 1))
+  }
+
+  if shop.stations.get(number)?.press is some(press) {
+    tally.shifts_add_up(press.tally, press.shift)
+  }
 }
 
 // A figure that's shown as final is right, both then and in any later state of the shop.

@@ -74,6 +74,9 @@ pub type Shop {
     has_finished_work(report.saved_shifts, report.tally, @pressed, @lost)
   }
   claim every _, station in @stations { station.has_finished_work(@pressed, @lost) }
+  // No press knows of work in a shift that it hasn't begun.
+  claim every _, report in @reports { report.tally.ends_by(report.shift) }
+  claim every _, station in @stations { station.has_no_later_work() }
 
 // A count in the storage of the press that did the work.
 spec fn saved_count(counter: Counter, stations: Map<Int, Station>) -> Int {
@@ -171,6 +174,11 @@ pub fn Shop.total_at(self, number: Int) -> Int? {
 
 // What a supervisor reads of a shift at a press, or none if it's off.
 pub fn Shop.reading_at(self, number: Int, shift: Shift) -> Reading? {
+  claim match @stations.get(number)?.press {
+    some(press) => result is some(reading) and tells_of(reading, press, shift, @stations.keys())
+    none => result is none
+  }
+
   station = try @stations.get(number)
   press = try station.press
   press.read(shift, @stations.keys())
@@ -290,6 +298,15 @@ pub fn Shop.apply(edit self, event: Event) -> Outcome {
     == if event is :garment(number) and (old self).is_running(number) { 1 } else { 0 }
 
   claim event is :garment(_) or identical(@pressed, old @pressed)
+
+  // That garment belongs to the shift that its press is in.
+  claim if event is :garment(number) and (old self).is_running(number) {
+    (old @stations)[number].press is some(press)
+      and (every counter: Counter {
+        is_current = counter == Counter { boot: press.boot, shift: press.shift }
+        @pressed.count(counter) == (old @pressed).count(counter) + (if is_current { 1 } else { 0 })
+      })
+  }
 
   // A press only counts under the epoch that its storage holds.
   claim if event is :garment(number) and succeeds and result is :counted {

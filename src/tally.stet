@@ -46,7 +46,7 @@ pub fn Tally.subtotal(self, is_wanted: fn(Counter) -> Bool) -> Int {
   sum
 }
 
-pub spec fn Tally.shift_total(self, shift: Shift) -> Int {
+pub spec fn Tally.shift_total(self, shift: Int) -> Int {
   sum_where(@counts.entry_list(), counter => counter.shift == shift)
 }
 
@@ -67,6 +67,13 @@ pub fn Tally.totals_by_shift(self, shifts: Count) -> List<Int> {
   }
 
   totals
+}
+
+// Whether there's no work from a later shift.
+pub spec fn Tally.ends_by(self, shift: Shift) -> Bool {
+  every counter: Counter {
+    if counter.shift > shift { @count(counter) == 0 }
+  }
 }
 
 // Whether two tallies have the same counts for one boot, in every shift.
@@ -310,4 +317,25 @@ proof fn subtotals_add_up(
     prove sum_where(first, is_wanted) == 0
     prove sum_where(second, is_wanted) == 0
   }
+}
+
+pub proof fn shifts_add_up(tally: Tally, last: Shift) {
+  require tally.ends_by(last)
+
+  claim range_list(0, last).sum(index => tally.shift_total(index + 1)) == tally.exact_total()
+
+  entries = tally.counts.entry_list()
+  first_shifts_add_up(tally, last)
+  prove every entry in entries { entry.value == tally.count(entry.key) }
+  prove every entry in entries {
+    if entry.key.shift > last { entry.value == 0 }
+  }
+}
+
+proof fn first_shifts_add_up(tally: Tally, shifts: Count) {
+  claim range_list(0, shifts).sum(index => tally.shift_total(index + 1))
+    == sum_where(tally.counts.entry_list(), counter => counter.shift <= shifts)
+  decreases shifts
+
+  if shifts > 0 { first_shifts_add_up(tally, shifts - 1) }
 }
