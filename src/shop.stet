@@ -490,6 +490,43 @@ pub fn Shop.apply(edit self, event: Event) -> Outcome {
 
   claim event is :close(_, _) or @last_closed == old @last_closed
 
+  // A press that's on only learns of saves from its own save, or from a report.
+  claim if event is not :boot(_) | :crash(_, _) and succeeds {
+    every number, was in old @stations {
+      if was.press is some(before) {
+        @stations[number].press is some(after)
+          and (every owner: Int {
+            news = match event {
+              :save(at) if at == number and owner == number => @stations[number].stored.shift
+              :deliver(report, at) if at == number and before.is_ready =>
+                (old @reports)[report].saved_shifts.at(owner)
+              else => 1
+            }
+
+            after.saved_shifts.at(owner) == max(before.saved_shifts.at(owner), news)
+          })
+      }
+    }
+  }
+
+  // That's saved along with its counts, and a boot knows just what was saved.
+  claim if event is :tick(number) and succeeds and result is :saving {
+    @stations[number].press is some(press)
+      and press.saving is some(record)
+      and (every owner: Int {
+        record.saved_shifts.at(owner)
+          == if owner == number { press.shift } else { press.saved_shifts.at(owner) }
+      })
+  }
+
+  claim if event is :boot(number) and succeeds {
+    stored = (old @stations)[number].stored.saved_shifts
+    @stations[number].press is some(press)
+      and identical(press.saved_shifts, stored)
+      and press.saving is some(record)
+      and identical(record.saved_shifts, stored)
+  }
+
   // Once every press has saved in a later shift, no garment is pressed in it or lost from it.
   claim @keeps_finished_shifts(old self)
 
