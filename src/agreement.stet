@@ -30,6 +30,7 @@ spec fn Shop.is_idle(self, number: Int) -> Bool {
 spec fn Shop.follows(self, earlier: Shop) -> Bool {
   identical(@pressed, earlier.pressed)
     and identical(@lost, earlier.lost)
+    and @keeps_shifts(earlier)
     and (every number: Int { @stations.has(number) == earlier.stations.has(number) })
     and (every number: Int {
       if earlier.has_stored(number) { @has_stored(number) }
@@ -51,6 +52,14 @@ pub fn Shop.exchange_reports(edit self) {
       and total == (old self).right_total()
   }
 
+  // Each knows that every press has saved in the shift that it was in, and has moved that far too.
+  claim every number: Int { @stations.has(number) == (old @stations).has(number) }
+  claim every listener, _ in @stations {
+    every sender, _ in @stations {
+      @knows_of_save(listener, sender, (old self).shift_at(sender))
+    }
+  }
+
   numbers = @stations.keys()
   for done, number in numbers {
     invariant every earlier in numbers[..done] { @is_idle(earlier) }
@@ -63,6 +72,12 @@ pub fn Shop.exchange_reports(edit self) {
     invariant @is_all_idle()
     invariant every earlier in numbers[..done] {
       @has_stored(earlier) and every listener, _ in @stations { @has_heard(listener, earlier) }
+    }
+
+    invariant every earlier in numbers[..done] {
+      every listener, _ in @stations {
+        @knows_of_save(listener, earlier, (old self).shift_at(earlier))
+      }
     }
 
     @report_to_all(sender)
@@ -98,13 +113,20 @@ fn Shop.report_to_all(edit self, sender: Int) {
 
   claim succeeds and @follows(old self) and @is_all_idle() and @has_stored(sender)
   claim every listener, _ in @stations { @has_heard(listener, sender) }
+  claim every listener, _ in @stations {
+    @knows_of_save(listener, sender, (old self).shift_at(sender))
+  }
 
+  spec shift = @shift_at(sender)
   report = @send_report(sender)
   numbers = @stations.keys()
   for done, receiver in numbers {
     invariant @follows(old self) and @is_all_idle()
     invariant @carries(report, sender) and @has_stored(sender) and @has_heard(sender, sender)
     invariant every earlier in numbers[..done] { @has_heard(earlier, sender) }
+    invariant tells_of_save(@reports[report], sender, shift)
+      and @knows_of_save(sender, sender, shift)
+    invariant every earlier in numbers[..done] { @knows_of_save(earlier, sender, shift) }
 
     if receiver != sender { @hand_over(report, sender, receiver) }
   }
@@ -121,6 +143,8 @@ fn Shop.send_report(edit self, sender: Int) -> Int {
   claim succeeds and @carries(result, sender)
   claim @follows(old self) and @is_all_idle()
   claim @has_stored(sender) and @has_heard(sender, sender)
+  claim succeeds and tells_of_save(@reports[result], sender, (old self).shift_at(sender))
+  claim @knows_of_save(sender, sender, (old self).shift_at(sender))
 
   prove @has_heard(sender, sender)
   _ = @apply(:tick(sender))
@@ -133,6 +157,12 @@ fn Shop.hand_over(edit self, report: Int, sender: Int, receiver: Int) {
 
   claim succeeds and @follows(old self) and @is_all_idle()
   claim @carries(report, sender) and @has_heard(receiver, sender)
+  claim identical(@reports[report], (old @reports)[report])
+  claim @knows_of_save(
+    receiver,
+    sender,
+    min(@reports[report].shift, @reports[report].saved_shifts.at(sender)),
+  )
 
   _ = @apply(:deliver(report, receiver))
 }
@@ -184,11 +214,16 @@ pub fn Shop.run_lull(edit self, events: [Event]) -> List<Entry> {
     }
   }
 
+  // A fresh report tells both its sender and its receivers of a save in the sender's shift.
+  claim @follows(old self) and @passes_on_shifts(result, old self)
+
+  start = self
   var history = List<Entry>()
   for event in events {
     invariant @follows(old self) and @bears_out(history)
+    invariant @passes_on_shifts(history, start)
 
-    @apply_in_lull(event, edit history)
+    @apply_in_lull(event, edit history, start)
   }
 
   prove every number, station in @stations {
@@ -227,10 +262,12 @@ spec fn Shop.bears_out(self, history: [Entry]) -> Bool {
     })
 }
 
-fn Shop.apply_in_lull(edit self, event: Event, edit history: List<Entry>) {
+fn Shop.apply_in_lull(edit self, event: Event, edit history: List<Entry>, start: Shop) {
   proved require @bears_out(history) and event is not :garment(_) | :crash(_, _)
+  proved require @keeps_shifts(start) and @passes_on_shifts(history, start)
 
   claim @bears_out(history) and @follows(old self)
+  claim @passes_on_shifts(history, start)
   claim history.map(entry => entry.event) == (old history).map(entry => entry.event) + [event]
 
   outcome = some(@apply(event)) catch _ { none }

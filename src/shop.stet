@@ -1,6 +1,6 @@
 // A whole shop: its presses, their storage and the reports in the network. It has no clock and no
 // luck of its own. A driver picks each event, so what holds here holds for every order of events.
-part agreement, figures
+part agreement, figures, finality
 
 import ./press { Closing, Figure, Press, Reading, Record }
 import ./saved_shifts { SavedShifts }
@@ -177,6 +177,12 @@ pub fn Shop.reading_at(self, number: Int, shift: Shift) -> Reading? {
   claim match @stations.get(number)?.press {
     some(press) => result is some(reading) and tells_of(reading, press, shift, @stations.keys())
     none => result is none
+  }
+
+  // It's final as soon as the press knows that all have saved in a later shift.
+  claim if @stations.has(number)
+      and (every owner, _ in @stations { @knows_of_save(number, owner, shift + 1) }) {
+    result is some(:final(_))
   }
 
   station = try @stations.get(number)

@@ -350,7 +350,7 @@ test "readings match the model, add up to the total, and are right for good once
 
   // Once messages flow again, every shift whose close was saved becomes final.
   saved_shift = model.presses.map(press => press.stored.shift).max() else 1
-  for _ in 0..2 { shop.exchange_reports() }
+  shop.exchange_reports_twice()
   for shift in 1..saved_shift {
     for number in 1..=3 {
       expect shop.reading_at(number, shift) == :final(model.right_figure(shift))
@@ -393,4 +393,15 @@ test "a boot's first report is fresh too" {
   shop.play([:garment(1), :tick(1), :save(1), :crash(1, false)])
   expect shop.heard_in_lull([:boot(1), :save(1), :deliver(4, 2)]) == [(1, 2)]
   expect shop.total_at(2) == 1
+}
+
+test "a saved close takes two rounds of fresh reports to become final" {
+  var shop = open_shop()
+  shop.play([:garment(2), :close(1, 1), :tick(1), :save(1), :expire(3)])
+  (moves, saves) = shop.run_two_lulls(
+    [:tick(2), :tick(1), :save(1), :deliver(4, 2), :save(2), :deliver(5, 1)],
+    [:tick(2), :save(2), :tick(1), :deliver(6, 1), :save(1), :deliver(5, 1)],
+  )
+  expect got_through(moves, 1, 2) and sent_fresh(saves, 1, 7) and got_through(saves, 2, 1)
+  expect shop.reading_at(1, 1) == :final(Figure { total: 1, shares: [0, 1] })
 }
