@@ -35,6 +35,13 @@ fn print_ending(run: Simulation) -> u8 {
     }
   }
 
+  // A figure that's final is right, as figures.stet proves.
+  claim if result == 0 and run.plan.shifts is some(shifts) {
+    every index in 0..shifts {
+      every number, _ in run.shop.stations { run.shop.is_final_at(number, index + 1) }
+    }
+  }
+
   Console.print("{summary.format_faults(run)}\n\n{summary.format(run.shop)}")
 
   work = summary.all_work(run.shop)

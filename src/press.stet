@@ -157,6 +157,12 @@ pub fn Press.read(self, shift: Shift, presses: [Int]) -> Reading {
 
 // The latest shift that reads as final, or 0 if none does. All earlier ones do too.
 pub fn Press.last_final_shift(self, presses: [Int]) -> Int {
+  claim 0 <= result < @shift
+  claim every shift: Shift {
+    (shift <= result)
+      == (shift < @shift and every press in presses { @saved_shifts.at(press) > shift })
+  }
+
   var earliest = @shift
   for press in presses { earliest = min(earliest, @saved_shifts.at(press)) }
   earliest - 1

@@ -172,6 +172,11 @@ pub fn Shop.total_at(self, number: Int) -> Int? {
   press.tally.total()
 }
 
+// Whether a press knows that every press, itself included, has saved in a later shift.
+pub spec fn Shop.is_final_at(self, number: Int, shift: Int) -> Bool {
+  @stations.has(number) and every owner, _ in @stations { @knows_of_save(number, owner, shift + 1) }
+}
+
 // What a supervisor reads of a shift at a press, or none if it's off.
 pub fn Shop.reading_at(self, number: Int, shift: Shift) -> Reading? {
   claim match @stations.get(number)?.press {
@@ -179,11 +184,7 @@ pub fn Shop.reading_at(self, number: Int, shift: Shift) -> Reading? {
     none => result is none
   }
 
-  // It's final as soon as the press knows that all have saved in a later shift.
-  claim if @stations.has(number)
-      and (every owner, _ in @stations { @knows_of_save(number, owner, shift + 1) }) {
-    result is some(:final(_))
-  }
+  claim (result is some(:final(_))) == @is_final_at(number, shift)
 
   station = try @stations.get(number)
   press = try station.press
@@ -192,6 +193,11 @@ pub fn Shop.reading_at(self, number: Int, shift: Shift) -> Reading? {
 
 // The totals that a press shows as final, from shift 1 on. It shows none while it's off.
 pub fn Shop.final_figures_at(self, number: Int) -> List<Int> {
+  claim every shift: Shift { (shift <= result.size) == @is_final_at(number, shift) }
+  claim if @stations.get(number)?.press is some(press) {
+    every index, total in result { total == press.tally.shift_total(index + 1) }
+  }
+
   station = @stations.get(number) else return []
   press = station.press else return []
   press.tally.totals_by_shift(press.last_final_shift(@stations.keys()))

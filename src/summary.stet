@@ -36,6 +36,12 @@ pub data ClosedShift { work: Work, final: Int? }
 
 // One for each shift up to the last that was closed.
 pub fn closed_shifts(shop: Shop) -> List<ClosedShift> {
+  claim every index, row in result {
+    if row.final is not none {
+      every number, _ in shop.stations { shop.is_final_at(number, index + 1) }
+    }
+  }
+
   pressed = shop.pressed.totals_by_shift(shop.last_closed)
   lost = shop.lost.totals_by_shift(shop.last_closed)
   displays = shop.stations.keys().map(number => shop.final_figures_at(number))
@@ -53,6 +59,12 @@ fn agreed_figure(displays: [List<Int>], index: Int) -> Int? {
 
 // The first of a run's shifts that some press doesn't show as final, with the right figure.
 pub fn first_wrong_shift(shop: Shop, shifts: Int) -> Int? {
+  claim if result is none {
+    every index in 0..shifts {
+      every number, _ in shop.stations { shop.is_final_at(number, index + 1) }
+    }
+  }
+
   closed = closed_shifts(shop)
   for index in 0..shifts {
     is_right = closed.get(index) is some(row) and row.final == row.work.pressed - row.work.lost

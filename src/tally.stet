@@ -61,6 +61,9 @@ spec fn sum_where(entries: [MapEntry<Counter, Count>], is_wanted: fn(Counter) ->
 
 // The total of each shift from 1 to `shifts`, in one pass.
 pub fn Tally.totals_by_shift(self, shifts: Count) -> List<Int> {
+  claim result.size == shifts
+  claim every index, total in result { total == @shift_total(index + 1) }
+
   var totals = List.filled(shifts, 0)
   for counter, count in @counts {
     if counter.shift <= shifts { totals[counter.shift - 1] += count }
