@@ -380,6 +380,19 @@ test "the default shift prints what README.md shows" with scenarios {
   })
 }
 
+test "three shifts print the table that README.md shows" with scenarios {
+  expected = """
+    shift  pressed  lost  final
+        1     5606    62   5544
+        2     5643    53   5590
+        3     5565    52   5513
+    """
+  with_command(() => {
+    run = run_command("simulate --shifts 3")
+    expect run.exit_code == 0 and run.stdout.contains("\n\n{expected}\n\nGarments: 16814 pressed")
+  })
+}
+
 test "the fault figures are those of the shift's trace" with scenarios {
   options = "--presses 2 --seed {each(1..=3)} --shift 10m --crashes 30 --loss 50 --repeat 25"
   with_command(() => {

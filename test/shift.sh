@@ -16,3 +16,16 @@ total=$(awk '$1 == "garment" { n++ } $1 == "crash" { n -= $(NF - 1) } END { prin
 grep -Fqx "Every press shows $total." simulated
 "$PROGRAM" play events --presses 5 > played
 grep -Fqx "Every press shows $total." played
+
+# With --shifts, it also exits with 1 unless every shift is final at every press.
+"$PROGRAM" simulate --presses 12 --shifts 3 > day
+"$PROGRAM" simulate --shifts 100000 --shift 10ms > many
+grep -q '^100000  *[0-9]*  *[0-9]*  *[0-9][0-9]*$' many
+
+# The final figures add up to what a trace counts, and playing the trace gives the same table.
+"$PROGRAM" trace $options --shifts 12 --shift 1h > events
+total=$(awk '$1 == "garment" { n++ } $1 == "crash" { n -= $(NF - 1) } END { print n }' events)
+"$PROGRAM" simulate $options --shifts 12 --shift 1h | sed -n '/^shift/,/^$/p' > simulated
+test "$(awk 'NR > 1 && NF { rows++; n += $4 } END { print rows, n }' simulated)" = "12 $total"
+"$PROGRAM" play events --presses 5 | sed -n '/^shift/,/^$/p' > played
+cmp simulated played
