@@ -1,8 +1,9 @@
 # Restart-safe press count merger
 
 Laundry presses count the garments that they finish and trade reports, so that a supervisor can read
-the shop's total at any of them. This program holds the rules that each press follows, and runs them
-on a simulated network that loses, delays and repeats messages while presses crash and restart.
+the shop's total, or a shift's final count, at any of them. This program holds the rules that each
+press follows, and runs them on a simulated network that loses, delays and repeats messages while
+presses crash and restart.
 
 ## Running it
 
@@ -37,16 +38,20 @@ it's one of those or your own. `tmp/main simulate --help` lists the options.
 | `crash P` | It crashes, and any save that's under way is lost. With `crash P saved`, that save lands. |
 | `deliver R to P` | Report R arrives at press P. Leave this out to lose it, or write it twice to repeat it. |
 | `expire R` | The network drops its last copy of report R. |
+| `close S at P` | Press P moves to the next shift, if it's running in shift S. This begins no save. |
+| `read S at P` | Shows what press P knows of shift S, and changes nothing. |
 
-The exit code is 2 for a bad option or script, and 1 if a simulation ends on a wrong total.
+The exit code is 2 for a bad option or script, and 1 if a simulation ends on a wrong total or
+final figure.
 
 ## What a press does
 
 1. **At boot** it saves the next epoch, and takes no work until storage confirms that.
-2. **It counts** each garment under its own number and that epoch, starting from zero.
-3. **Every 30 seconds** (`--report-every`) it saves all the counts that it knows, and then sends
+2. **It counts** each garment under its own number, that epoch and its shift, starting from zero.
+3. **Every 30 seconds** (`--report-every`) it saves its shift and all that it knows, and then sends
    what it saved to every other press. It also reports as soon as it has started.
-4. **It merges** a report by keeping the higher count for each press and epoch, and shows their sum.
+4. **It merges** a report by keeping the higher count for each press, epoch and shift, and shows
+   their sum. A report from a later shift moves it there.
 
 **A crash loses** the garments that this press has finished since its last successful save began.
 That's at most one report interval and the time for two saves, or 31 seconds' work by default.
@@ -54,24 +59,59 @@ Nobody else had heard of those garments. What it forgets of others' work comes b
 
 In a simulation, a garment takes 5 to 25 seconds and a save up to half a second, and a crashed press
 stays off for 5 to 60 seconds. A running press is as likely to crash at one moment as at another.
-Unless `--crashes` is 0, one boot in four also crashes during startup. When the shift ends, work,
-crashes and message loss stop, while delays and repeats go on.
+Unless `--crashes` is 0, one boot in four also crashes during startup. When the last shift ends,
+work, crashes and message loss stop, while delays and repeats go on.
 
-Old epochs are kept forever, so reports grow with each boot that does any work. A shift that's twice
-as long takes about four times as long to simulate, and twice the presses take eight times. `play`
-keeps each report until it expires, so a script with thousands of boots needs its `expire` lines.
+Old epochs are kept forever, so reports grow with each boot and shift that has any work. A run that's
+twice as long takes about four times as long to simulate, and twice the presses take eight times.
+`play` keeps each report until it expires, so a script with thousands of boots needs its `expire`
+lines.
+
+## Closing a shift
+
+Every press begins in shift 1. A supervisor closes a shift at any one press, and reports move the
+others. **A press counts into the old shift until it hears of the close,** so a shift's figure
+includes some garments that were finished after it ended. A press boots into its saved shift, so a
+crash can forget a move, and the press then counts into the old shift again. If no press had saved
+the close, it has to be made again.
+
+| `read` gives | When |
+|-|-|
+| `5 (3 + 2), open` | The press is in that shift. The figures in brackets are each press's share. |
+| `5 (3 + 2), waiting for 1, 2` | It's in a later one, but doesn't know that those presses have saved in a later one. |
+| `5 (3 + 2), final` | It knows that every press has. This is the figure to book. |
+| `not begun`, `off` | It's in an earlier shift, or it's off. |
+
+A crash may send a display from final back to waiting, but never to another final figure.
+
+**A final figure takes two rounds of reports:** one to move every press, and one to tell of their
+saves. If every press is running and no message is lost, each round takes at most one report
+interval, a second for saves and the longest delay. By default, that's 5 minutes and 2 seconds from
+the close. Lost messages and crashes add to that, and a press that's off or cut off keeps the figure
+waiting until it's back. With the default faults, it typically takes about three minutes.
+
+`--shifts N` has `simulate` or `trace` work N shifts, each as long as `--shift`. A supervisor closes
+each as it ends, and retries a refused or forgotten close. The run goes on until all are final at
+every press. Once any close has moved a press, the summary has a row for each shift up to the
+highest such close, with a `-` unless every press shows its figure as final. `simulate --shifts 3`
+prints:
+
+    shift  pressed  lost  final
+        1     5606    62   5544
+        2     5643    53   5590
+        3     5565    52   5513
 
 ## What's proved, and what's tested
 
-Proved, for any number of presses and any order of boots, garments, saves, crashes and deliveries.
-The *right total* is the garments that the shop has pressed, less those lost in crashes.
+Proved, for any number of presses and any order of boots, garments, saves, crashes, deliveries and
+closes. The *right total* is the garments that the shop has pressed, less those lost in crashes.
 
 - A press that's on shows the sum of its counts, which is never more than the right total.
 - A press only counts under an epoch that it has saved, and that no earlier boot counted under.
   From its boot until that save completes, it takes no garment and hears no report.
 - Storage only changes when a save completes, or lands in a crash. Only a save sends a report.
 - A repeated or stale report adds nothing, and no report lowers a count. A running press credits any
-  higher count, whichever boot it's for, and its total rises by just that much.
+  higher count, whichever boot or shift it's for, and its total rises by just that much.
 - A crash loses just the garments of that press's current boot that aren't in its storage. It leaves
   the other presses and the reports in the network as they were. Nothing else loses a garment.
 - Reported work is never lost. It's in the storage of the press that did it, which never goes back.
@@ -81,35 +121,49 @@ The *right total* is the garments that the shop has pressed, less those lost in 
 - The order doesn't matter. After the last garment and crash, a press shows the right total once it
   has merged, from each of the others, a report whose save began since then. Any other boots, saves
   and lost, late or repeated reports may come between.
+- A figure shown as final is that shift's garments pressed, less those lost, and so is each press's
+  share. Whatever happens next, it stays right, and no press shows another final figure.
+- A garment counts in just the shift that its press is in, and a press's shifts add up to its total.
+- A press only changes shift by a close of the shift that it's running in, by a report from a later
+  one, or by booting into its saved one. A close begins no save, and a read changes nothing.
+- A shift reads as final just when the press knows that every press has saved in a later one.
+- From any state, switching every press on and getting two rounds of fresh reports through makes a
+  shift whose close was saved final at every press. Within a round the order doesn't matter, and
+  anything but a garment or a crash may come between.
 - The shop refuses only an event that can't happen, and is then unchanged.
-- No event panics, and nor does reading a press's total, unless a count overflows 64 bits.
+- No event panics, and nor does reading a press's total or a shift, unless a count overflows 64 bits.
 
 Where the proofs stop:
 
 - They cover the presses and the shop, and not the simulation that drives them. They have no clock.
 - They take it that a save lands whole or not at all, and that storage and reports aren't damaged.
 - The right total needs every press to report again. One that stays off may hold saved work that
-  the others never hear of.
+  the others never hear of. A final figure needs the same.
 
 Only tested:
 
 - That the schedule gets fresh reports through. Within 61 seconds, one report interval and the
-  longest delay after the shift, every press shows the right total.
+  longest delay after the last shift, every press shows the right total. Within 61 seconds and two
+  rounds of reports, every shift is final at every press.
+- That the supervisor closes each shift on time, and retries refused and forgotten closes.
+- The shares in a reading that isn't final, the order of presses in any reading, and the figures in
+  the summary's table of shifts.
 - The 31-second limit on what a crash loses, and the simulation's other times.
 - That a shift has the faults that its options ask for: lost, late, reordered and repeated messages,
   and crashes that land or lose a save, both during startup and after. Crashes come at the rate
   that's asked for, in short shifts and long ones.
 - That the message and crash figures match a shift's events, and the settling time its displays.
-- That outcomes and totals match a model which tracks each garment by itself.
+- That outcomes, totals and readings match a model which tracks each garment by itself.
 - The command line, reading scripts, all that's printed, and that those parts don't panic.
 
-Checked at run time: `simulate` checks that every press ends on the right total, and that check is
-proved to pass no wrong one. The program would stop if a count overflowed 64 bits, or if the
-simulation scheduled an event that can't happen.
+Checked at run time: `simulate` checks that every press ends on the right total, and with `--shifts`
+on the right final figures. Those checks are proved to pass no wrong one. The program would stop if
+a count overflowed 64 bits, or if the simulation scheduled an event that can't happen.
 
 ## The code
 
-src/press.stet and src/tally.stet are the node. src/shop.stet joins presses to their storage and
-their reports, and has the claims about the whole shop and each event. src/agreement.stet proves
-that fresh reports bring agreement. src/simulation.stet and src/network.stet choose a shop's events
-at random, and src/script.stet reads them from text.
+src/press.stet, src/tally.stet and src/saved_shifts.stet are the node. src/shop.stet joins presses to
+their storage and their reports, and has the claims about the whole shop and each event.
+src/agreement.stet proves that fresh reports bring agreement, src/figures.stet that final figures
+are right, and src/finality.stet that they come. src/simulation.stet, src/supervisor.stet and
+src/network.stet choose a shop's events at random, and src/script.stet reads them from text.
