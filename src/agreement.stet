@@ -221,7 +221,6 @@ pub fn Shop.run_lull(edit self, events: [Event]) -> List<Entry> {
   var history = List<Entry>()
   for event in events {
     invariant @follows(old self) and @bears_out(history)
-    invariant @passes_on_shifts(history, start)
 
     @apply_in_lull(event, edit history, start)
   }

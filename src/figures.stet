@@ -124,6 +124,7 @@ pub fn Shop.run_events(edit self, events: [Event]) {
       if (old self).reading_at(number, shift) is some(:final(figure)) { @is_right(figure, shift) }
     }
   } by {
+    // No event has changed the garments of a shift that every press had left.
     final_figure_is_right(old self, self, number, shift)
   }
 
@@ -138,6 +139,7 @@ pub fn Shop.run_events(edit self, events: [Event]) {
       }
     }
   } by {
+    // Both figures are the right one for the shop as it is now.
     final_figure_is_right(old self, self, first, shift)
     final_figure_is_right(self, self, second, shift)
   }

@@ -309,16 +309,6 @@ proof fn subtotals_add_up(
   } else {
     prove every entry in first { entry.value == count_in(first, entry.key) }
     prove every entry in second { entry.value == count_in(second, entry.key) }
-    prove every entry in first {
-      if is_wanted(entry.key) { entry.value == 0 }
-    }
-
-    prove every entry in second {
-      if is_wanted(entry.key) { entry.value == 0 }
-    }
-
-    prove sum_where(first, is_wanted) == 0
-    prove sum_where(second, is_wanted) == 0
   }
 }
 
@@ -330,9 +320,6 @@ pub proof fn shifts_add_up(tally: Tally, last: Shift) {
   entries = tally.counts.entry_list()
   first_shifts_add_up(tally, last)
   prove every entry in entries { entry.value == tally.count(entry.key) }
-  prove every entry in entries {
-    if entry.key.shift > last { entry.value == 0 }
-  }
 }
 
 proof fn first_shifts_add_up(tally: Tally, shifts: Count) {
