@@ -55,17 +55,18 @@ final figure.
 
 **A crash loses** the garments that this press has finished since its last successful save began.
 That's at most one report interval and the time for two saves, or 31 seconds' work by default.
-Nobody else had heard of those garments. What it forgets of others' work comes back in their reports.
+Nobody else had heard of those garments. What it forgets of others' work comes back in their
+reports.
 
 In a simulation, a garment takes 5 to 25 seconds and a save up to half a second, and a crashed press
 stays off for 5 to 60 seconds. A running press is as likely to crash at one moment as at another.
 Unless `--crashes` is 0, one boot in four also crashes during startup. When the last shift ends,
 work, crashes and message loss stop, while delays and repeats go on.
 
-Old epochs are kept forever, so reports grow with each boot and shift that has any work. A run that's
-twice as long takes about four times as long to simulate, and twice the presses take eight times.
-`play` keeps each report until it expires, so a script with thousands of boots needs its `expire`
-lines.
+Old epochs are kept forever, so reports grow with each boot and shift that has any work. A run
+that's twice as long takes about four times as long to simulate, and twice the presses take eight
+times. `play` keeps each report until it expires, so a script with thousands of boots needs its
+`expire` lines.
 
 ## Closing a shift
 
@@ -131,7 +132,8 @@ closes. The *right total* is the garments that the shop has pressed, less those 
   shift whose close was saved final at every press. Within a round the order doesn't matter, and
   anything but a garment or a crash may come between.
 - The shop refuses only an event that can't happen, and is then unchanged.
-- No event panics, and nor does reading a press's total or a shift, unless a count overflows 64 bits.
+- No event panics, and nor does reading a press's total or a shift, unless a count overflows 64
+  bits.
 
 Where the proofs stop:
 
@@ -162,8 +164,8 @@ a count overflowed 64 bits, or if the simulation scheduled an event that can't h
 
 ## The code
 
-src/press.stet, src/tally.stet and src/saved_shifts.stet are the node. src/shop.stet joins presses to
-their storage and their reports, and has the claims about the whole shop and each event.
+src/press.stet, src/tally.stet and src/saved_shifts.stet are the node. src/shop.stet joins presses
+to their storage and their reports, and has the claims about the whole shop and each event.
 src/agreement.stet proves that fresh reports bring agreement, src/figures.stet that final figures
 are right, and src/finality.stet that they come. src/simulation.stet, src/supervisor.stet and
 src/network.stet choose a shop's events at random, and src/script.stet reads them from text.
