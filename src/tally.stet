@@ -133,26 +133,36 @@ pub fn Tally.merge(edit self, report: Tally) -> Int {
   // A repeated or stale report adds nothing.
   claim if (old self).covers(report) { result == 0 }
 
-  var added = 0, position = 0
+  var added = 0, position = 0, misplaced = 0
   for counter, count in report.counts {
-    known = @count_with_hint(counter, position)
+    // Looking at the same position first saves most of a merge's hashing.
+    is_there = position < @counts.size and @counts.key_at(position) == counter
+    known = if is_there { @counts.value_at(position) } else { @count(counter) }
     position += 1
+    if not is_there { misplaced += 1 }
     if count > known {
       @counts[counter] = count
       added = added.checked_add(count - known) else overflow()
     }
   }
 
+  if misplaced > report.counts.size / 4 { @take_order_of(report) }
   added
 }
 
-// Presses learn of counters in much the same order, so most have the same position in a report as
-// they do here. Looking there first saves most of a merge's hashing.
-fn Tally.count_with_hint(self, counter: Counter, position: Int) -> Count {
-  claim result == @count(counter)
+// Presses learn of counters in different orders, which slows a merge. Taking a report's order, with
+// any other counters after it, brings them into line again.
+fn Tally.take_order_of(edit self, report: Tally) {
+  proved require @covers(report)
 
-  is_there = 0 <= position < @counts.size and @counts.key_at(position) == counter
-  if is_there { @counts.value_at(position) } else { @count(counter) }
+  claim every counter: Counter { @count(counter) == (old self).count(counter) }
+  claim @exact_total() == (old self).exact_total()
+
+  var reordered = report
+  for counter, count in @counts { reordered.counts[counter] = count }
+  proof covering_total_is_no_less(self, reordered)
+  proof covering_total_is_no_less(reordered, self)
+  self = reordered
 }
 
 pub proof fn covering_total_is_no_less(larger: Tally, smaller: Tally) {
