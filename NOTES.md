@@ -1,7 +1,13 @@
 # Notes
 
 ## Open questions about the spec
-None. The owner's answers to the earlier ones are the first five lines of "Other rules".
+- Is it enough that an undo only reaches back to when the press's latest save began? That's at most
+  30 seconds by default, and may be a moment. The ticket doesn't say which garments a press "can
+  take back". One that's in a save is reported, or will be, so other presses would go on showing it
+  (against rules 1 and 6) unless a report took it away (against rule 3), and its shift's figure may
+  be final (rule 7). Those rules were kept, so such mistakes still go on paper.
+
+The owner's answers to the earlier questions are the first five lines of "Other rules".
 
 ## Rules that must always hold
 1. No press ever shows more garments than the shop has pressed.
@@ -17,6 +23,11 @@ None. The owner's answers to the earlier ones are the first five lines of "Other
    send a display back to waiting, but never to another final figure.
 8. Every garment counts in just one shift, so a press's shifts add up to its total.
 9. Once messages flow again, a shift whose close was saved becomes final at every press.
+10. An undo takes back one garment at most, and never one that another press counted.
+11. A garment that's counted and then taken back straight away leaves every total and figure as it
+    was.
+
+In these rules, a garment that was taken back is neither pressed nor lost.
 
 ## Other rules
 - Storage holds a press's counts and shift as well as its epoch. It's never torn or wiped.
@@ -31,6 +42,8 @@ None. The owner's answers to the earlier ones are the first five lines of "Other
 - A save is in the shift where it began, and counts once it completes or lands. What a press knows
   of others' saves is reported, saved and forgotten along with its counts.
 - A garment that's lost in a crash is lost from the shift that it was pressed in.
+- A press can take back just the garments that it has counted since its latest save began, newest
+  first. A tick that finds a save under way begins none, and a crash leaves nothing to take back.
 - The summary keeps a shift's row even if a crash has forgotten its close.
 - A script stops with exit code 2 at a line that isn't an event, or at an event that can't happen,
   such as booting a press that's on, or closing or reading a shift below 1. It may end with presses
