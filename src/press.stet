@@ -5,7 +5,7 @@
 // - Whenever `saving` holds a record, write it to storage, and call `confirm_save` once it's
 //   durable. Send the report that this returns to every other press.
 // - Call `tick` once in each report interval.
-// - Pass on each garment, each incoming report and each request to close a shift.
+// - Pass on each garment, each undo, each incoming report and each request to close a shift.
 import ./saved_shifts { SavedShifts }
 import ./tally { Boot, Counter, Shift, Tally, overflow }
 
@@ -25,6 +25,8 @@ pub type Press {
   pub readonly saved_shifts: SavedShifts,
   pub readonly saving: Record?,  // The save that's under way.
   pub readonly is_ready: Bool,   // Whether storage has confirmed this boot's epoch.
+  // The shift of each garment that's been counted since the latest save began, oldest first.
+  pub readonly undoable: List<Shift> = [],
 }
   claim if @saving is some(record) { record.epoch == @boot.epoch and @tally.covers(record.tally) }
   claim @is_ready or @saving is not none  // A press that's starting always has a save to wait for.
@@ -61,7 +63,20 @@ pub fn Press.count_garment(edit self) -> Bool {
 
   if not @is_ready { return false }
   @tally.add_garments(@counter(), 1)
+  @undoable.push(@shift)
   true
+}
+
+// A press's answer when it's asked to take back a garment.
+pub type Undoing = taken_back(from: Shift) | nothing_left | not_running
+
+// Takes back the last garment, unless a save has begun since it was counted. That save may be
+// reported at any moment, and no later report could lower the count at another press.
+pub fn Press.undo(edit self) -> Undoing {
+  if not @is_ready { return :not_running }
+  shift = @undoable.pop() else return :nothing_left
+  @tally.remove_garment(Counter { boot: @boot, shift })
+  :taken_back(shift)
 }
 
 // What a report told a press: how many garments were news, and the later shift that it moved to.
@@ -113,6 +128,7 @@ pub fn Press.tick(edit self) -> Bool {
   var saved_shifts = @saved_shifts
   saved_shifts.note(@boot.press, @shift)
   @saving = Record { epoch: @boot.epoch, shift: @shift, tally: @tally, saved_shifts }
+  @undoable.clear()
   true
 }
 

@@ -73,3 +73,38 @@ test "a save is in the shift where it began, and a press boots into its saved sh
   expect saved.shift == 2 and press.shift == 3
   expect Press.start(1, saved).shift == 2
 }
+
+test "undos take back a press's own garments, newest first, each from its own shift" {
+  var press = ready_press(1, 2)
+  _ = press.close(1)
+  _ = press.count_garment()
+  _ = press.close(2)
+  _ = press.receive(report_of(2, 3))
+  for (shift, total) in [(2, 5), (1, 4), (1, 3)] {
+    expect press.undo() == :taken_back(shift) and press.tally.total() == total
+  }
+
+  expect press.undo() == :nothing_left
+  expect press.tally.total() == 3 and press.shift == 3 and press.saving is none
+}
+
+test "a garment can't be taken back once a save of it has begun, but a later one can" {
+  var press = ready_press(1, 2)
+  expect press.tick()
+  expect press.undo() == :nothing_left
+
+  _ = press.count_garment()
+  _ = press.count_garment()
+  expect not press.tick()
+  expect press.undo() == :taken_back(1)
+  expect press.confirm_save()?.tally.total() == 2
+  expect press.undo() == :taken_back(1)
+  expect press.undo() == :nothing_left and press.tally.total() == 2
+}
+
+test "a press takes back nothing while it starts, nor from an earlier boot" {
+  var press = Press.start(1, report_of(1, 5))
+  expect press.undo() == :not_running
+  _ = press.confirm_save()
+  expect press.undo() == :nothing_left and press.tally.total() == 5
+}

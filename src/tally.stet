@@ -99,6 +99,16 @@ pub fn Tally.add_garments(edit self, counter: Counter, garments: Count) {
   @counts[counter] = @count(counter).checked_add(garments) else overflow()
 }
 
+pub fn Tally.remove_garment(edit self, counter: Counter) {
+  proved require @count(counter) > 0
+
+  claim @count(counter) == (old self).count(counter) - 1
+  claim every other: Counter { other == counter or @count(other) == (old self).count(other) }
+  claim @exact_total() == (old self).exact_total() - 1
+
+  @counts[counter] = @count(counter) - 1
+}
+
 // Adds the garments of one boot that are known but not saved, each to its own shift. Returns how
 // many there were.
 pub fn Tally.add_unsaved(edit self, boot: Boot, known: Tally, saved: Tally) -> Int {
