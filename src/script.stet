@@ -1,12 +1,12 @@
 // Events as text, one on each line. A `#` begins a comment.
-import ./press { Closing, Figure, Reading }
+import ./press { Closing, Figure, Reading, Undoing }
 import ./shop { Event, Outcome }
 
 pub data NotAnEvent {}
 
 NotAnEvent is Shown {
   fn text(self) -> LogLine {
-    "expected boot P, garment P, tick P, save P, crash P [saved], deliver R to P, expire R, close S at P or read S at P"
+    "expected boot P, garment P, undo P, tick P, save P, crash P [saved], deliver R to P, expire R, close S at P or read S at P"
   }
 }
 
@@ -18,6 +18,7 @@ pub fn parse(line: [u8]) -> Event? {
     [] => none
     ["boot", press] => :boot(parse_number(press))
     ["garment", press] => :garment(parse_number(press))
+    ["undo", press] => :undo(parse_number(press))
     ["tick", press] => :tick(parse_number(press))
     ["save", press] => :save(parse_number(press))
     ["crash", press] => :crash(parse_number(press), false)
@@ -36,6 +37,7 @@ fn format(event: Event) -> Text {
   match event {
     :boot(press) => "boot {press}"
     :garment(press) => "garment {press}"
+    :undo(press) => "undo {press}"
     :tick(press) => "tick {press}"
     :save(press) => "save {press}"
     :crash(press, false) => "crash {press}"
@@ -54,6 +56,7 @@ pub fn describe(outcome: Outcome) -> Text {
     :starting(epoch) => "saving epoch {epoch}"
     :counted => "counted"
     :not_pressed => "not pressed, since the press isn't running"
+    :undoing(undoing) => describe_undoing(undoing)
     :saving => "saving its counts"
     :already_saving => "already saving"
     :reported(report, true) => "running, and sends report {report}"
@@ -66,6 +69,14 @@ pub fn describe(outcome: Outcome) -> Text {
     :closing(closing) => describe_closing(closing)
     :reading(some(reading)) => describe_reading(reading)
     :reading(none) => "off"
+  }
+}
+
+fn describe_undoing(undoing: Undoing) -> Text {
+  match undoing {
+    :taken_back(_) => "taken back"
+    :nothing_left => "nothing to take back"
+    :not_running => "not taken back, since the press isn't running"
   }
 }
 

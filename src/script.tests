@@ -10,6 +10,8 @@ expect parse(
     "boot",
     "boot one",
     "boot 1 2",
+    "undo",
+    "undo 1 2",
     "deliver 3 2",
     "close 1 2",
     "read 1",

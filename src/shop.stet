@@ -2,7 +2,7 @@
 // luck of its own. A driver picks each event, so what holds here holds for every order of events.
 part agreement, figures, finality
 
-import ./press { Closing, Figure, Press, Reading, Record }
+import ./press { Closing, Figure, Press, Reading, Record, Undoing }
 import ./saved_shifts { SavedShifts }
 import ./tally { Counter, Shift, Tally, overflow }
 
@@ -11,6 +11,7 @@ import ./tally { Counter, Shift, Tally, overflow }
 pub type Event =
   | boot(press: Int)
   | garment(press: Int)
+  | undo(press: Int)
   | tick(press: Int)  // The report timer fires.
   | save(press: Int)  // Storage finishes the save that's under way, and confirms it.
   | crash(press: Int, save_lands: Bool)  // Whether a save that's under way gets to storage first.
@@ -23,6 +24,7 @@ pub type Outcome =
   | starting(epoch: Int)
   | counted
   | not_pressed  // The press was off or starting.
+  | undoing(Undoing)
   | saving
   | already_saving
   | reported(report: Int, is_first: Bool)  // A boot's first report ends its startup.
@@ -51,7 +53,8 @@ pub fn Station.shift(self) -> Shift { @press?.shift else @stored.shift }
 
 pub type Shop {
   pub readonly stations: Map<Int, Station>,
-  pub readonly pressed: Tally,  // The garments that were really pressed. No press can see this.
+  // The garments that were really pressed, and not taken back. No press can see this.
+  pub readonly pressed: Tally,
   pub readonly lost: Tally,  // Those of them that crashes wiped out. No press sees this either.
   pub readonly last_closed: Int = 0,  // The latest shift whose close has ever moved a press.
   reports: Map<Int, Record>,
@@ -266,7 +269,7 @@ pub fn Shop.is_running(self, number: Int) -> Bool {
 // The press that an event happens at.
 pub spec fn Event.place(self) -> Int? {
   match self {
-    :boot(press) | :garment(press) | :tick(press) | :save(press) => press
+    :boot(press) | :garment(press) | :undo(press) | :tick(press) | :save(press) => press
     :crash(press, _) | :deliver(_, press) | :close(_, press) | :read(_, press) => press
     :expire(_) => none
   }
@@ -284,7 +287,7 @@ pub spec fn Station.stored_after_crash(self, save_lands: Bool) -> Record {
 pub spec fn Shop.can_happen(self, event: Event) -> Bool {
   match event {
     :boot(number) => @stations.get(number) is some(station) and station.press is none
-    :garment(number) => @stations.has(number)
+    :garment(number) | :undo(number) => @stations.has(number)
     :tick(number) | :crash(number, _) => @stations.get(number)?.press is not none
     :save(number) => @stations.get(number)?.press?.saving is not none
     :deliver(report, number) => @reports.has(report) and @stations.has(number)
@@ -561,6 +564,7 @@ pub fn Shop.apply(edit self, event: Event) -> Outcome {
   match event {
     :boot(number) => @boot(number)
     :garment(number) => @garment(number)
+    :undo(number) => @undo(number)
     :tick(number) => @tick(number)
     :save(number) => @save(number)
     :crash(number, save_lands) => @crash(number, save_lands)
@@ -586,6 +590,14 @@ fn Shop.garment(edit self, number: Int) -> Outcome {
   if not press.count_garment() { return :not_pressed }
   @pressed.add_garments(press.counter(), 1)
   :counted
+}
+
+fn Shop.undo(edit self, number: Int) -> Outcome {
+  edit station = @stations.get(number) else fail Impossible.no_such_press
+  edit press = station.press else return :undoing(:not_running)
+  undoing = press.undo()
+  if undoing is :taken_back(shift) { @pressed.remove_garment(Counter { boot: press.boot, shift }) }
+  :undoing(undoing)
 }
 
 fn Shop.tick(edit self, number: Int) -> Outcome {

@@ -100,6 +100,7 @@ test "events that can't happen are refused" {
 
   expect shop.apply(each(:crash(stranger, true), :deliver(2, stranger))) fails :no_such_press
   expect shop.apply(each(:close(1, stranger), :read(1, stranger))) fails :no_such_press
+  expect shop.apply(:undo(stranger)) fails :no_such_press
   expect shop.apply(:close(each(0, -1), each(1, 2))) fails :no_such_shift
   expect shop.apply(:read(each(0, -1), each(1, 2))) fails :no_such_shift
   expect shop.apply(:boot(1)) fails :already_on
@@ -115,6 +116,7 @@ type Number = Int where 1 <= it <= 3
 type Step =
   | boot(Number)
   | garment(Number)
+  | undo(Number)
   | tick(Number)
   | save(Number)
   | crash(Number, Bool)
@@ -129,6 +131,7 @@ fn Step.events(self, reports_sent: Int) -> List<Event> {
   match self {
     :boot(number) => [:boot(number)]
     :garment(number) => [:garment(number)]
+    :undo(number) => [:undo(number)]
     :tick(number) => [:tick(number)]
     :save(number) => [:save(number)]
     :crash(number, save_lands) => [:crash(number, save_lands)]
@@ -146,9 +149,9 @@ fn Step.events(self, reports_sent: Int) -> List<Event> {
 type Model {
   presses: List<ModelPress> = List.filled(3, ModelPress {}),
   reports: List<Knowledge?> = [],  // A report is none once it has expired.
-  pressed: Int = 0,
+  tickets_issued: Int = 0,
   lost_tickets: Set<Int> = Set(),
-  origins: Map<Int, Origin> = Map(),  // By ticket.
+  origins: Map<Int, Origin> = Map(),  // By ticket, for each garment that wasn't taken back.
 }
 
 data Origin { press: Int, shift: Int }
@@ -179,12 +182,13 @@ fn Model.apply(edit self, event: Event) -> Outcome? {
     :garment(number) => {
       edit press = @presses[number - 1]
       if not press.is_ready { return :not_pressed }
-      @pressed += 1
-      @origins[@pressed] = Origin { press: number, shift: press.known.shift }
-      press.made.add(@pressed)
-      press.known.tickets.add(@pressed)
+      @tickets_issued += 1
+      @origins[@tickets_issued] = Origin { press: number, shift: press.known.shift }
+      press.made.add(@tickets_issued)
+      press.known.tickets.add(@tickets_issued)
       :counted
     }
+    :undo(number) => :undoing(@undo(number))
     :tick(number) => {
       edit press = @presses[number - 1]
       if not press.is_on { return none }
@@ -237,6 +241,25 @@ fn Model.apply(edit self, event: Event) -> Outcome? {
     }
     :read(shift, number) => :reading(@read(shift, number))
   }
+}
+
+// A press's last ticket can be torn up, so long as its own display has the only copy.
+fn Model.undo(edit self, number: Int) -> Undoing {
+  if not @presses[number - 1].is_ready { return :not_running }
+  ticket = @presses[number - 1].made.keys().max() else return :nothing_left
+  if @copies_of(ticket) > 1 { return :nothing_left }
+
+  edit press = @presses[number - 1]
+  _ = press.made.swap_remove(ticket)
+  _ = press.known.tickets.swap_remove(ticket)
+  origin = @origins.swap_remove(ticket) else panic("every ticket has an origin")
+  :taken_back(Shift(origin.shift))
+}
+
+fn Model.copies_of(self, ticket: Int) -> Int {
+  var places = copy @reports
+  for press in @presses { places += [press.known, press.saving, press.stored] }
+  places.count(place => place is some(knowledge) and knowledge.tickets.has(ticket))
 }
 
 fn Model.read(self, shift: Int, number: Int) -> Reading? {
@@ -295,9 +318,9 @@ test "outcomes and totals match a model that tracks each garment, and agree once
   }
 
   shop.exchange_reports()
-  expect shop.pressed.total() == model.pressed and shop.lost.total() == model.lost_tickets.size
+  expect shop.pressed.total() == model.origins.size and shop.lost.total() == model.lost_tickets.size
   for number in 1..=3 {
-    expect shop.total_at(number) == model.pressed - model.lost_tickets.size
+    expect shop.total_at(number) == model.origins.size - model.lost_tickets.size
   }
 }
 

@@ -110,6 +110,7 @@ pub fn Simulation.settling_time(self) -> Duration { max(@last_change - @plan.end
 fn changes_a_display(outcome: Outcome) -> Bool {
   match outcome {
     :starting(_) | :counted | :crashed(_) => true
+    :undoing(undoing) => undoing is :taken_back(_)
     :merged(added, _) => added > 0
     :not_pressed | :saving | :already_saving | :reported(_, _) | :not_heard | :expired => false
     :closing(_) | :reading(_) => false
@@ -136,7 +137,7 @@ fn Simulation.follow_up(edit self, event: Event, outcome: Outcome) {
       @agenda.retain(scheduled => not is_canceled_by_crash(scheduled.event, press), is_sooner)
       @schedule(@draw(downtime), :boot(press))
     }
-    :deliver(_, _) | :expire(_) | :close(_, _) | :read(_, _) => {}
+    :undo(_) | :deliver(_, _) | :expire(_) | :close(_, _) | :read(_, _) => {}
   }
 }
 
@@ -165,7 +166,7 @@ fn Simulation.after_boot(edit self, press: Int) {
 // A press's work, timer and save die with it. Reports that are in the network carry on.
 fn is_canceled_by_crash(event: Event, crashed: Int) -> Bool {
   match event {
-    :garment(press) | :tick(press) | :save(press) => press == crashed
+    :garment(press) | :undo(press) | :tick(press) | :save(press) => press == crashed
     :boot(_) | :crash(_, _) | :deliver(_, _) | :expire(_) | :close(_, _) | :read(_, _) => false
   }
 }

@@ -101,6 +101,7 @@ fn Shift.check_schedule(self, plan: Plan) {
         presses[press - 1] = Timers { crash: step.at }
       }
       :close(_, _) => expect plan.shifts is not none
+      :undo(_) => panic("a simulation makes no undos")
       :deliver(_, _) | :expire(_) | :read(_, _) => {}
     }
   }
