@@ -506,6 +506,36 @@ test "a garment can be taken back after a report has moved its press" with scena
   check_play(2, expected)
 }
 
+test "a garment that's in a save stays counted, and so does a final figure" with scenarios {
+  expected = """
+    boot 1               # saving epoch 1
+    save 1               # running, and sends report 1
+    garment 1            # counted
+    close 1 at 1         # now in shift 2
+    tick 1               # saving its counts
+    undo 1               # nothing to take back
+    garment 1            # counted
+    tick 1               # already saving
+    save 1               # sends report 2
+    read 1 at 1          # 1 (1), final
+    undo 1               # taken back
+    undo 1               # nothing to take back
+    deliver 2 to 1       # adds nothing
+    read 1 at 1          # 1 (1), final
+    read 2 at 1          # 0 (0), open
+
+    press  epoch  pressed  lost  shows
+        1      1        1     0      1
+
+    shift  pressed  lost  final
+        1        1     0      1
+
+    Garments: 1 pressed, 0 lost in crashes.
+    Every press shows 1.
+    """
+  check_play(1, expected)
+}
+
 // simulation.tests checks each of this shift's figures against its events.
 test "the default shift prints what README.md shows" with scenarios {
   expected = """

@@ -90,6 +90,16 @@ test "a figure is final once every press has saved in a later shift, until a cra
   expect shop.reading_at(1, 1) == :waiting(Figure { total: 1, shares: [1, 0] }, [2])
 }
 
+test "a crash neither loses nor brings back a garment that was taken back during a save" {
+  var shop = open_shop()
+  shop.play([:garment(1), :tick(1), :garment(1), :garment(1), :undo(1)])
+  (save_lands, lost) = each((false, 2), (true, 1))
+  expect shop.apply(:crash(1, save_lands)) == :crashed(lost)
+  shop.play([:boot(1), :save(1)])
+  expect shop.apply(:undo(1)) == :undoing(:nothing_left)
+  expect shop.pressed.total() == 2 and shop.total_at(1) == 2 - lost
+}
+
 test "events that can't happen are refused" {
   var shop = open_shop()
   shop.play([:crash(2, false), :expire(1)])
@@ -378,6 +388,22 @@ test "readings match the model, add up to the total, and are right for good once
     for number in 1..=3 {
       expect shop.reading_at(number, shift) == :final(model.right_figure(shift))
     }
+  }
+}
+
+// The undo that's drawn above seldom finds several garments, or any from an earlier shift.
+test "runs of undos match the model, whatever comes between them and their garments" (
+  rounds: [([Step; 3], Number, Number); 6],
+) {
+  var shop = Shop.new(3), model = Model {}, finals = Map<Int, Figure>()
+  for (steps, number, undos) in rounds {
+    for step in steps { shop.follow([:work(number), step], edit model, edit finals) }
+    for _ in 0..undos { shop.follow([:undo(number)], edit model, edit finals) }
+  }
+
+  shop.exchange_reports()
+  for number in 1..=3 {
+    expect shop.total_at(number) == model.origins.size - model.lost_tickets.size
   }
 }
 
