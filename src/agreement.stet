@@ -199,7 +199,7 @@ fn got_through(history: [Entry], sender: Int, receiver: Int) -> Bool {
 
 // Applies events in any order, skips those that can't happen, and returns what came of each.
 pub fn Shop.run_lull(edit self, events: [Event]) -> List<Entry> {
-  require every event in events { event is not :garment(_) | :crash(_, _) }
+  require every event in events { event is not :garment(_) | :undo(_) | :crash(_, _) }
 
   claim result.map(entry => entry.event) == events
 
@@ -262,7 +262,7 @@ spec fn Shop.bears_out(self, history: [Entry]) -> Bool {
 }
 
 fn Shop.apply_in_lull(edit self, event: Event, edit history: List<Entry>, start: Shop) {
-  proved require @bears_out(history) and event is not :garment(_) | :crash(_, _)
+  proved require @bears_out(history) and event is not :garment(_) | :undo(_) | :crash(_, _)
   proved require @keeps_shifts(start) and @passes_on_shifts(history, start)
 
   claim @bears_out(history) and @follows(old self)

@@ -90,8 +90,8 @@ pub fn Shop.run_two_lulls(
   first: [Event],
   second: [Event],
 ) -> (List<Entry>, List<Entry>) {
-  require every event in first { event is not :garment(_) | :crash(_, _) }
-  require every event in second { event is not :garment(_) | :crash(_, _) }
+  require every event in first { event is not :garment(_) | :undo(_) | :crash(_, _) }
+  require every event in second { event is not :garment(_) | :undo(_) | :crash(_, _) }
 
   // Say that a press had saved a close, and its fresh reports reach all the others. The shift is
   // then final at any press that goes on to send a fresh report, and to merge one from each of the

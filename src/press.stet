@@ -30,6 +30,18 @@ pub type Press {
 }
   claim if @saving is some(record) { record.epoch == @boot.epoch and @tally.covers(record.tally) }
   claim @is_ready or @saving is not none  // A press that's starting always has a save to wait for.
+  claim @is_ready or @undoable.is_empty()
+  claim @undoable.is_sorted() and every shift in @undoable { shift <= @shift }
+  // A garment that can be taken back is on the display, and isn't in the save that's under way.
+  claim every counter: Counter {
+    in_save = if @saving is some(record) { record.tally.count(counter) } else { 0 }
+    in_save + @undoable_count(counter) <= @tally.count(counter)
+  }
+
+// How many of a counter's garments can be taken back.
+pub spec fn Press.undoable_count(self, counter: Counter) -> Int {
+  if counter.boot == @boot { @undoable.count(shift => shift == counter.shift) } else { 0 }
+}
 
 // If a crash stops this first save from landing, the next start picks the same epoch again. That's
 // safe, because nothing was counted or sent under it.
@@ -73,6 +85,15 @@ pub type Undoing = taken_back(from: Shift) | nothing_left | not_running
 // Takes back the last garment, unless a save has begun since it was counted. That save may be
 // reported at any moment, and no later report could lower the count at another press.
 pub fn Press.undo(edit self) -> Undoing {
+  claim if result is :taken_back(shift) {
+    every counter: Counter {
+      taken = if counter == Counter { boot: @boot, shift } { 1 } else { 0 }
+      @undoable_count(counter) == (old self).undoable_count(counter) - taken
+        and @tally.count(counter) == (old @tally).count(counter) - taken
+        and (if counter.shift > shift { @undoable_count(counter) == 0 })
+    }
+  }
+
   if not @is_ready { return :not_running }
   shift = @undoable.pop() else return :nothing_left
   @tally.remove_garment(Counter { boot: @boot, shift })

@@ -61,6 +61,7 @@ pub type Shop {
   reports_sent: Int,
 }
   claim every number, station in @stations { station.is_sound(number, @pressed) }
+  claim every _, station in @stations { station.can_undo_just_new_work() }
   claim every number, _ in @reports { number <= @reports_sent }
   claim every _, report in @reports { @pressed.covers(report.tally) }
   // Reported work is never lost: any count that has left its press is in that press's storage.
@@ -134,6 +135,23 @@ spec fn Station.is_sound(self, number: Int, pressed: Tally) -> Bool {
         and press.tally.covers(@stored.tally)
         and (if press.saving is some(record) { record.tally.covers(@stored.tally) })
     })
+}
+
+// The record of the latest save to begin, whether or not it has completed.
+pub spec fn Station.latest_save(self) -> Record {
+  if @press is some(press) and press.saving is some(record) { record } else { @stored }
+}
+
+// Whether a press can take back just the garments of this boot that are in no save.
+spec fn Station.can_undo_just_new_work(self) -> Bool {
+  if @press is some(press) {
+    every counter: Counter {
+      if counter.boot == press.boot {
+        press.tally.count(counter)
+          == @latest_save().tally.count(counter) + press.undoable_count(counter)
+      }
+    }
+  }
 }
 
 // Every press begins switched off, with blank storage.
@@ -308,11 +326,18 @@ pub fn Shop.apply(edit self, event: Event) -> Outcome {
     event.place() == number or identical(@stations.get(number), (old @stations).get(number))
   }
 
-  // `pressed` grows by one for each garment at a running press, and by nothing else.
+  // `pressed` grows by one for each garment at a running press, and falls by one for each that's
+  // taken back. Nothing else changes it.
   claim @pressed.exact_total() - (old @pressed).exact_total()
-    == if event is :garment(number) and (old self).is_running(number) { 1 } else { 0 }
+    == if event is :garment(number) and (old self).is_running(number) {
+      1
+    } else if event is :undo(_) and succeeds and result is :undoing(:taken_back(_)) {
+      -1
+    } else {
+      0
+    }
 
-  claim event is :garment(_) or identical(@pressed, old @pressed)
+  claim event is :garment(_) | :undo(_) or identical(@pressed, old @pressed)
 
   // That garment belongs to the shift that its press is in.
   claim if event is :garment(number) and (old self).is_running(number) {
@@ -361,14 +386,16 @@ pub fn Shop.apply(edit self, event: Event) -> Outcome {
       })
   }
 
-  // Nothing but a crash loses a garment, or lowers a count that a press shows.
-  claim if event is not :crash(_, _) {
-    identical(@lost, old @lost)
-      and (every number, was in old @stations {
-        if was.press is some(before) {
-          @stations[number].press is some(now) and now.tally.covers(before.tally)
-        }
-      })
+  // Nothing but a crash loses a garment.
+  claim event is :crash(_, _) or identical(@lost, old @lost)
+
+  // Nothing but a crash or an undo lowers a count that a press shows.
+  claim if event is not :crash(_, _) | :undo(_) {
+    every number, was in old @stations {
+      if was.press is some(before) {
+        @stations[number].press is some(now) and now.tally.covers(before.tally)
+      }
+    }
   }
 
   // Storage only changes when a save completes, or lands in a crash.
@@ -410,6 +437,52 @@ pub fn Shop.apply(edit self, event: Event) -> Outcome {
       and identical(after.saving, before.saving)
       and succeeds
       and result is :counted
+  }
+
+  // An undo that takes nothing back changes nothing, and says whether the press was running.
+  claim if event is :undo(number) and succeeds and result is not :undoing(:taken_back(_)) {
+    identical(self, old self)
+      and result == :undoing(if @is_running(number) { :nothing_left } else { :not_running })
+  }
+
+  // It takes one back just if the press is running, with a garment of this boot that's in no save.
+  claim if event is :undo(number) and succeeds {
+    was = (old @stations)[number]
+    (result is :undoing(:taken_back(_)))
+      == (was.press is some(press)
+        and press.is_ready
+        and not press.tally.agrees_on(press.boot, was.latest_save().tally))
+  }
+
+  // That's the last such garment, which is in the latest shift to have one, as a boot never goes
+  // back a shift. It comes off the display and `pressed`, and no save begins or changes.
+  claim if event is :undo(number) and succeeds and result is :undoing(:taken_back(shift)) {
+    saved = (old @stations)[number].latest_save().tally
+    (old @stations)[number].press is some(before)
+      and @stations[number].press is some(after)
+      and (every counter: Counter {
+        taken = if counter == Counter { boot: before.boot, shift } { 1 } else { 0 }
+        after.tally.count(counter) == before.tally.count(counter) - taken
+          and @pressed.count(counter) == (old @pressed).count(counter) - taken
+          and after.tally.count(counter) >= saved.count(counter)
+          and (if counter.boot == before.boot and counter.shift > shift {
+            before.tally.count(counter) == saved.count(counter)
+          })
+      })
+      and after.tally.exact_total() == before.tally.exact_total() - 1
+      and after.is_ready
+      and identical(after.saving, before.saving)
+  }
+
+  // Whatever it answers, an undo never takes a garment that another press counted.
+  claim if event is :undo(number) {
+    every counter: Counter {
+      if counter.boot.press != number {
+        @pressed.count(counter) == (old @pressed).count(counter)
+          and @stations.get(number)?.press?.tally.count(counter)
+            == (old @stations).get(number)?.press?.tally.count(counter)
+      }
+    }
   }
 
   // A press learns nothing from its own ticks and saves.
@@ -458,7 +531,8 @@ pub fn Shop.apply(edit self, event: Event) -> Outcome {
   }
 
   // A press boots into its saved shift, and only leaves it for a close or a report.
-  claim if event is :boot(number) | :garment(number) | :tick(number) | :save(number) and succeeds {
+  claim if event is :boot(number) | :garment(number) | :undo(number) | :tick(number) | :save(number)
+      and succeeds {
     @stations[number].shift() == (old @stations)[number].shift()
   }
 
