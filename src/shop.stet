@@ -1,6 +1,6 @@
 // A whole shop: its presses, their storage and the reports in the network. It has no clock and no
 // luck of its own. A driver picks each event, so what holds here holds for every order of events.
-part agreement, figures, finality
+part agreement, figures, finality, undoing
 
 import ./press { Closing, Figure, Press, Reading, Record, Undoing }
 import ./saved_shifts { SavedShifts }

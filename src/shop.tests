@@ -1,3 +1,4 @@
+import ./summary
 import ./tally { Boot }
 
 fn Shop.play(edit self, events: [Event]) {
@@ -98,6 +99,19 @@ test "a crash neither loses nor brings back a garment that was taken back during
   shop.play([:boot(1), :save(1)])
   expect shop.apply(:undo(1)) == :undoing(:nothing_left)
   expect shop.pressed.total() == 2 and shop.total_at(1) == 2 - lost
+}
+
+test "a garment that's taken back straight away leaves the summary as it was" (steps: List<Step>) {
+  var shop = Shop.new(3)
+  for step in steps {
+    for event in step.events(shop.reports_sent) {
+      _ = shop.apply(event) catch _ { continue }
+    }
+
+    before = summary.format(shop)
+    for number in 1..=3 { shop.count_and_take_back(number) }
+    expect summary.format(shop) == before
+  }
 }
 
 test "events that can't happen are refused" {

@@ -299,6 +299,17 @@ pub proof fn shift_parts_add_up(whole: Tally, first: Tally, second: Tally, shift
   }
 }
 
+// A shift's figure depends on the counts alone, and not on their order or on counters at zero.
+pub proof fn same_counts_give_same_figures(first: Tally, second: Tally, shift: Shift) {
+  spec are_same = first.covers(second) and second.covers(first)
+  claim if are_same { first.shift_total(shift) == second.shift_total(shift) }
+  claim every press: Int {
+    if are_same { first.share(shift, press) == second.share(shift, press) }
+  }
+
+  shift_parts_add_up(first, second, Tally.new(), shift)
+}
+
 // Takes one counter off the whole at a time, as `sums_add_up` does.
 proof fn subtotals_add_up(
   whole: [MapEntry<Counter, Count>],
