@@ -29,3 +29,16 @@ total=$(awk '$1 == "garment" { n++ } $1 == "crash" { n -= $(NF - 1) } END { prin
 test "$(awk 'NR > 1 && NF { rows++; n += $4 } END { print rows, n }' simulated)" = "12 $total"
 "$PROGRAM" play events --presses 5 | sed -n '/^shift/,/^$/p' > played
 cmp simulated played
+
+# Count two garments in each of many shifts, and take back all but the first two.
+awk 'BEGIN {
+  print "boot 1\nsave 1"
+  for (shift = 1; shift <= 100000; shift++) print "garment 1\ngarment 1\nclose " shift " at 1"
+  for (n = 2; n < 200000; n++) print "undo 1"
+  print "tick 1\nundo 1\nsave 1"
+}' > events
+"$PROGRAM" play events --presses 1 > played
+test "$(grep -c '# taken back$' played)" = 199998
+test "$(grep -c '# nothing to take back$' played)" = 1
+grep -q '^ *1  *2  *0  *2$' played
+grep -Fqx 'Garments: 2 pressed, 0 lost in crashes.' played
