@@ -42,8 +42,8 @@ In these rules, a garment that was taken back is neither pressed nor lost.
 - A save is in the shift where it began, and counts once it completes or lands. What a press knows
   of others' saves is reported, saved and forgotten along with its counts.
 - A garment that's lost in a crash is lost from the shift that it was pressed in.
-- A press can take back just the garments that it has counted since its latest save began, newest
-  first. A tick that finds a save under way begins none, and a crash leaves nothing to take back.
+- A tick that finds a save under way begins none, so garments counted during that save can still be
+  taken back.
 - The summary keeps a shift's row even if a crash has forgotten its close.
 - A script stops with exit code 2 at a line that isn't an event, or at an event that can't happen,
   such as booting a press that's on, or closing or reading a shift below 1. It may end with presses

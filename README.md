@@ -33,6 +33,7 @@ it's one of those or your own. `tmp/main simulate --help` lists the options.
 |-|-|
 | `boot P` | Press P is switched on, and begins to save its next epoch. |
 | `garment P` | It finishes a garment, if it's running. |
+| `undo P` | It takes back the garment that it counted last, unless a save has begun since. |
 | `tick P` | Its report timer fires, and it begins to save its counts. |
 | `save P` | Its save completes, and it sends a report. The shop's reports are numbered from 1. |
 | `crash P` | It crashes, and any save that's under way is lost. With `crash P saved`, that save lands. |
@@ -66,7 +67,29 @@ work, crashes and message loss stop, while delays and repeats go on.
 Old epochs are kept forever, so reports grow with each boot and shift that has any work. A run
 that's twice as long takes about four times as long to simulate, and twice the presses take eight
 times. `play` keeps each report until it expires, so a script with thousands of boots needs its
-`expire` lines.
+`expire` lines. A press also keeps eight bytes for each garment until its next save begins.
+
+## Taking back a garment
+
+If you've counted a garment by mistake, **undo it straight away.** Your display falls by one, as
+though the garment had never been counted. Another undo takes back the one before, and so on.
+
+**You can take back the garments that your press has counted since it last began to save.** It saves
+every 30 seconds by default, so you have 30 seconds at most, and only a moment if a save is about to
+begin. From then on the garment is on its way to the other presses, which never lower a count, so
+tell your supervisor of the mistake. You can't take back another press's garment, or one from before
+a crash.
+
+| `undo` gives | When |
+|-|-|
+| `taken back` | The press had such a garment. |
+| `nothing to take back` | It's running, and has none. Nothing changes. |
+| `not taken back, since the press isn't running` | It's off or starting. Nothing changes. |
+
+The garment comes off the shift that it was counted in, even if the press has moved on, and the
+press stays in the shift that it's in. A final figure never changes. In the summary, the garment is
+neither pressed nor lost. An undo begins no save and sends no report, and `simulate` and `trace`
+make none.
 
 ## Closing a shift
 
@@ -104,8 +127,9 @@ prints:
 
 ## What's proved, and what's tested
 
-Proved, for any number of presses and any order of boots, garments, saves, crashes, deliveries and
-closes. The *right total* is the garments that the shop has pressed, less those lost in crashes.
+Proved, for any number of presses and any order of boots, garments, undos, saves, crashes,
+deliveries and closes. The *right total* is the garments that the shop has pressed, less those lost
+in crashes. A garment that was taken back is neither pressed nor lost.
 
 - A press that's on shows the sum of its counts, which is never more than the right total.
 - A press only counts under an epoch that it has saved, and that no earlier boot counted under.
@@ -119,9 +143,9 @@ closes. The *right total* is the garments that the shop has pressed, less those 
 - Presses that have saved their own work, and heard all that the others have saved, have one total.
 - From any state, switching every press on and getting one fresh report from each to all the others
   leaves every press up to date, and showing the right total.
-- The order doesn't matter. After the last garment and crash, a press shows the right total once it
-  has merged, from each of the others, a report whose save began since then. Any other boots, saves
-  and lost, late or repeated reports may come between.
+- The order doesn't matter. After the last garment, undo and crash, a press shows the right total
+  once it has merged, from each of the others, a report whose save began since then. Any other
+  boots, saves and lost, late or repeated reports may come between.
 - A figure shown as final is that shift's garments pressed, less those lost, and so is each press's
   share. Whatever happens next, it stays right, and no press shows another final figure.
 - A garment counts in just the shift that its press is in, and a press's shifts add up to its total.
@@ -130,7 +154,13 @@ closes. The *right total* is the garments that the shop has pressed, less those 
 - A shift reads as final just when the press knows that every press has saved in a later one.
 - From any state, switching every press on and getting two rounds of fresh reports through makes a
   shift whose close was saved final at every press. Within a round the order doesn't matter, and
-  anything but a garment or a crash may come between.
+  anything but a garment, an undo or a crash may come between.
+- An undo takes back one garment at most, and never one that another press counted. It takes one
+  just when the press is running and has counted one that's in no save, and otherwise changes
+  nothing. The garment comes off the latest shift that has such a garment. No save begins, and no
+  report is sent.
+- A garment that's counted and then taken back straight away leaves every press's total and every
+  reading as it was, and so too the garments pressed and lost in each boot and shift.
 - The shop refuses only an event that can't happen, and is then unchanged.
 - No event panics, and nor does reading a press's total or a shift, unless a count overflows 64
   bits.
@@ -148,8 +178,7 @@ Only tested:
   longest delay after the last shift, every press shows the right total. Within 61 seconds and two
   rounds of reports, every shift is final at every press.
 - That the supervisor closes each shift on time, and retries refused and forgotten closes.
-- The shares in a reading that isn't final, the order of presses in any reading, and the figures in
-  the summary's table of shifts.
+- The order of presses in a reading, and the figures in the summary's tables.
 - The 31-second limit on what a crash loses, and the simulation's other times.
 - That a shift has the faults that its options ask for: lost, late, reordered and repeated messages,
   and crashes that land or lose a save, both during startup and after. Crashes come at the rate
@@ -167,5 +196,6 @@ a count overflowed 64 bits, or if the simulation scheduled an event that can't h
 src/press.stet, src/tally.stet and src/saved_shifts.stet are the node. src/shop.stet joins presses
 to their storage and their reports, and has the claims about the whole shop and each event.
 src/agreement.stet proves that fresh reports bring agreement, src/figures.stet that final figures
-are right, and src/finality.stet that they come. src/simulation.stet, src/supervisor.stet and
-src/network.stet choose a shop's events at random, and src/script.stet reads them from text.
+are right, src/finality.stet that they come, and src/undoing.stet that a garment taken back leaves
+no trace. src/simulation.stet, src/supervisor.stet and src/network.stet choose a shop's events at
+random, and src/script.stet reads them from text.
