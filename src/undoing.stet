@@ -54,20 +54,5 @@ proof fn same_counts_read_the_same(first: Shop, second: Shop, number: Int, shift
     tally.same_counts_give_same_figures(one.tally, other.tally, shift)
     prove tells_of(here, one, shift, presses)
     prove tells_of(there, other, shift, presses)
-    prove tells_of(there, one, shift, presses)
-    only_one_reading_tells_of(here, there, one, shift, presses)
-    prove here == there
   }
-}
-
-proof fn only_one_reading_tells_of(
-  first: Reading,
-  second: Reading,
-  press: Press,
-  shift: Shift,
-  presses: [Int],
-) {
-  require tells_of(first, press, shift, presses) and tells_of(second, press, shift, presses)
-
-  claim first == second
 }
