@@ -156,9 +156,9 @@ in crashes. A garment that was taken back is neither pressed nor lost.
   shift whose close was saved final at every press. Within a round the order doesn't matter, and
   anything but a garment, an undo or a crash may come between.
 - An undo takes back one garment at most, and never one that another press counted. It takes one
-  just when the press is running and has counted one that's in no save, and otherwise changes
-  nothing. The garment comes off the latest shift that has such a garment. No save begins, and no
-  report is sent.
+  just when the press is running and its current boot has counted one that's in no save, and
+  otherwise changes nothing. The garment comes off the latest shift that has such a garment. No save
+  begins, and no report is sent.
 - A garment that's counted and then taken back straight away leaves every press's total and every
   reading as it was, and so too the garments pressed and lost in each boot and shift.
 - The shop refuses only an event that can't happen, and is then unchanged.
