@@ -131,37 +131,54 @@ Proved, for any number of presses and any order of boots, garments, undos, saves
 deliveries and closes. The *right total* is the garments that the shop has pressed, less those lost
 in crashes. A garment that was taken back is neither pressed nor lost.
 
+Counting and crashes:
+
 - A press that's on shows the sum of its counts, which is never more than the right total.
 - A press only counts under an epoch that it has saved, and that no earlier boot counted under.
   From its boot until that save completes, it takes no garment and hears no report.
-- Storage only changes when a save completes, or lands in a crash. Only a save sends a report.
-- A repeated or stale report adds nothing, and no report lowers a count. A running press credits any
-  higher count, whichever boot or shift it's for, and its total rises by just that much.
+- Storage only changes when a save completes, or gets through just as its press crashes. Only a
+  completed save sends a report.
+- No report lowers a count. A running press credits any higher count, whichever boot or shift it's
+  for, and its total rises by just that much. So a repeated or stale report adds nothing, unless it
+  brings back counts that a crash made the press forget.
 - A crash loses just the garments of that press's current boot that aren't in its storage. It leaves
   the other presses and the reports in the network as they were. Nothing else loses a garment.
-- Reported work is never lost. It's in the storage of the press that did it, which never goes back.
+- Reported work is never lost. It stays in the storage of the press that did it.
+
+Agreeing on a total:
+
 - Presses that have saved their own work, and heard all that the others have saved, have one total.
+- Once garments, undos and crashes stop, a press shows the right total when it has merged a fresh
+  report from each of the others. A report is *fresh* if its save began after they stopped. The
+  order doesn't matter, and nor do other boots, saves or lost, late or repeated reports.
 - From any state, switching every press on and getting one fresh report from each to all the others
-  leaves every press up to date, and showing the right total.
-- The order doesn't matter. After the last garment, undo and crash, a press shows the right total
-  once it has merged, from each of the others, a report whose save began since then. Any other
-  boots, saves and lost, late or repeated reports may come between.
-- A figure shown as final is that shift's garments pressed, less those lost, and so is each press's
-  share. Whatever happens next, it stays right, and no press shows another final figure.
+  leaves every press showing the right total.
+
+Shifts:
+
 - A garment counts in just the shift that its press is in, and a press's shifts add up to its total.
 - A press only changes shift by a close of the shift that it's running in, by a report from a later
   one, or by booting into its saved one. A close begins no save, and a read changes nothing.
-- A shift reads as final just when the press knows that every press has saved in a later one.
-- From any state, switching every press on and getting two rounds of fresh reports through makes a
-  shift whose close was saved final at every press. Within a round the order doesn't matter, and
-  anything but a garment, an undo or a crash may come between.
-- An undo takes back one garment at most, and never one that another press counted. It takes one
-  just when the press is running and its current boot has counted one that's in no save, and
-  otherwise changes nothing. The garment comes off the latest shift that has such a garment. No save
-  begins, and no report is sent.
-- A garment that's counted and then taken back straight away leaves every press's total and every
+- A shift reads as final exactly when the press knows that every press has saved in a later one.
+- A figure shown as final is the garments counted in that shift, less those lost, and so is each
+  press's share. Whatever happens next, it stays right, and no press shows another final figure.
+- Once garments, undos and crashes stop, two rounds of reports make a shift whose close was saved
+  final at every press. In a *round*, each press begins a new save, and all the others merge its
+  report. Within a round, the order doesn't matter.
+
+Undos:
+
+- An undo takes back one garment at most, and never one that another press counted. It begins no
+  save and sends no report.
+- It takes one exactly when the press is running, and still has a garment that it counted since its
+  latest save began. That comes off the latest shift to have one. Otherwise nothing changes.
+- Counting a garment and taking it back, with no event between, leaves every press's total and every
   reading as it was, and so too the garments pressed and lost in each boot and shift.
-- The shop refuses only an event that can't happen, and is then unchanged.
+
+Every event:
+
+- The shop refuses only an event that can't happen, such as booting a press that's on, and is then
+  unchanged.
 - No event panics, and nor does reading a press's total or a shift, unless a count overflows 64
   bits.
 
@@ -171,6 +188,8 @@ Where the proofs stop:
 - They take it that a save lands whole or not at all, and that storage and reports aren't damaged.
 - The right total needs every press to report again. One that stays off may hold saved work that
   the others never hear of. A final figure needs the same.
+- That a figure becomes final is only proved for a shop whose work has stopped, and not while the
+  next shift is at work. Any figure that's shown as final is proved right either way.
 
 Only tested:
 
