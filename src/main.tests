@@ -114,6 +114,58 @@ test "a script stops at an event that can't happen, and says why" with scenarios
   })
 }
 
+test "a bare CR ends a line and its comment" with scenarios {
+  expected = """
+    boot 1               # saving epoch 1
+    save 1               # running, and sends report 1
+    garment 1            # counted
+    garment 1            # counted
+
+    press  epoch  pressed  lost  shows
+        1      1        2     0      2
+
+    Garments: 2 pressed, 0 lost in crashes.
+    Every press shows 2.
+    """
+  input = "# morning\rboot 1\rsave 1 # ready\r\rgarment 1 # shirt\rgarment 1\r"
+  with_command(() => {
+    expect run_command("play --presses 1", input: input) == CommandResult { stdout: "{expected}\n" }
+  })
+}
+
+test "a file may mix its line ends" with scenarios {
+  expected = """
+    boot 1               # saving epoch 1
+    save 1               # running, and sends report 1
+    garment 1            # counted
+    garment 1            # counted
+    garment 1            # counted
+    undo 1               # taken back
+    read 1 at 1          # 2 (2), open
+
+    press  epoch  pressed  lost  shows
+        1      1        2     0      2
+
+    Garments: 2 pressed, 0 lost in crashes.
+    Every press shows 2.
+    """
+  input =
+    "boot 1\r\nsave 1\ngarment 1 # shirt\rgarment 1 # coat\r\ngarment 1\rundo 1\n\rread 1 at 1"
+  with_command(() => {
+    scenarios.write_file("morning.txt", input)
+    expect run_command("play morning.txt --presses 1") == CommandResult { stdout: "{expected}\n" }
+  })
+}
+
+test "a CR LF counts as one line end, and a CR doesn't separate words" with scenarios {
+  stdout =
+    "boot 1               # saving epoch 1\nsave 1               # running, and sends report 1\n"
+  with_command(() => {
+    expect run_command("play --presses 1", input: "boot 1\r\n# waiting\r\rsave 1\r\ngarment\r1\n")
+      == CommandResult { ..refusal("line 5: {script.NotAnEvent {}}"), stdout }
+  })
+}
+
 // The script is the expected output's own lines, as far as the summary, without their outcomes.
 fn check_play(presses: Int, expected: Str) {
   (transcript, _) = expected.cut_text("\n\n")
