@@ -26,6 +26,7 @@ The owner's answers to the earlier questions are the first five lines of "Other 
 10. An undo takes back one garment at most, and never one that another press counted.
 11. A garment that's counted and then taken back straight away leaves every total and figure as it
     was.
+12. A script gives the same output and exit code, whether its lines end in LF, CR LF or a bare CR.
 
 In these rules, a garment that was taken back is neither pressed nor lost.
 

@@ -42,6 +42,9 @@ it's one of those or your own. `tmp/main simulate --help` lists the options.
 | `close S at P` | Press P moves to the next shift, if it's running in shift S. This begins no save. |
 | `read S at P` | Shows what press P knows of shift S, and changes nothing. |
 
+A `#` begins a comment. An LF, a CR LF and a bare CR each end one line, and its comment, in any
+mixture.
+
 The exit code is 2 for a bad option or script, and 1 if a simulation ends on a wrong total or
 final figure.
 

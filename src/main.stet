@@ -75,8 +75,8 @@ fn clock_time(elapsed: Duration) -> Text {
 
 fn play(options: Play) -> u8 {
   var laundry = Shop.new(options.presses), line_number = 0
-  io.reader_or_stdin(options.script?.path()).each_line(line => {
-    line_number += 1
+  script.each_line(io.reader_or_stdin(options.script?.path()), (number, line) => {
+    line_number = number
     if script.parse(line) is some(event) {
       outcome = laundry.apply(event)
       Console.print(script.line(event, script.describe(outcome)))

@@ -1,4 +1,5 @@
 // Events as text, one on each line. A `#` begins a comment.
+import io
 import ./press { Closing, Figure, Reading, Undoing }
 import ./shop { Event, Outcome }
 
@@ -8,6 +9,39 @@ NotAnEvent is Shown {
   fn text(self) -> LogLine {
     "expected boot P, garment P, undo P, tick P, save P, crash P [saved], deliver R to P, expire R, close S at P or read S at P"
   }
+}
+
+const line_ends = ascii_set("\r\n")
+const byte_order_mark = "\u{feff}"
+
+// Passes on each line as soon as an LF, a CR LF or a bare CR ends it, with its number. io's own
+// `each_line` doesn't stop at a bare CR.
+pub fn each_line<E>(take input: io.Reader, handle: fn(Int, [u8]) fails E) {
+  var line = List<u8>(), number = 1, is_after_cr = false
+  for chunk in take input {
+    var rest = chunk[..]
+    while rest.find_in(line_ends) is some(end) {
+      line.extend(rest[..end])
+      completes_cr_lf = is_after_cr and line.is_empty() and rest[end] == '\n'
+      if not completes_cr_lf {
+        handle(number, without_mark(number, line))
+        line.clear()
+        number += 1
+      }
+
+      is_after_cr = rest[end] == '\r'
+      rest = rest[end + 1..]
+    }
+
+    line.extend(rest)
+  }
+
+  if not line.is_empty() { handle(number, without_mark(number, line)) }
+}
+
+// Only the first line may begin with a byte-order mark.
+fn without_mark(number: Int, line: [u8]) -> [u8] {
+  if number == 1 { line.strip_prefix(byte_order_mark) else line } else { line }
 }
 
 // Returns none for a line that's blank or only a comment.
