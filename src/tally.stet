@@ -8,6 +8,9 @@ pub type Shift = Int where it >= 1
 // A boot has a counter of its own for each shift.
 pub data Counter { boot: Boot, shift: Shift }
 
+Boot is Ordered
+Counter is Ordered
+
 pub type Count = Int where it >= 0
 
 // The one panic that the shop's events are allowed. No real shop could count this high.
@@ -143,36 +146,43 @@ pub fn Tally.merge(edit self, report: Tally) -> Int {
   // A repeated or stale report adds nothing.
   claim if (old self).covers(report) { result == 0 }
 
-  var added = 0, position = 0, misplaced = 0
+  // Most counters need no hashing, since they come straight after the one before, here as well.
+  var added = 0, position = 0, misses = 0
   for counter, count in report.counts {
-    // Looking at the same position first saves most of a merge's hashing.
-    is_there = position < @counts.size and @counts.key_at(position) == counter
-    known = if is_there { @counts.value_at(position) } else { @count(counter) }
-    position += 1
-    if not is_there { misplaced += 1 }
-    if count > known {
-      @counts[counter] = count
-      added = added.checked_add(count - known) else overflow()
+    if position == @counts.size or @counts.key_at(position) != counter {
+      position = @counts.position_or_insert(counter, 0)
+      misses += 1
     }
+
+    edit known = @counts.value_at(position)
+    if count > known {
+      added = added.checked_add(count - known) else overflow()
+      known = count
+    }
+
+    position += 1
   }
 
-  if misplaced > report.counts.size / 4 { @take_order_of(report) }
+  // Sorting visits every counter, so it waits until a merge has had to hash a fair part of them.
+  if misses > @counts.size / 8 { @sort() }
   added
 }
 
-// Presses learn of counters in different orders, which slows a merge. Taking a report's order, with
-// any other counters after it, brings them into line again.
-fn Tally.take_order_of(edit self, report: Tally) {
-  proved require @covers(report)
-
+// Presses learn of counters in different orders, which slows a merge. Sorting brings them into line
+// with each other, and with the reports that are still in the network, however old.
+fn Tally.sort(edit self) {
   claim every counter: Counter { @count(counter) == (old self).count(counter) }
   claim @exact_total() == (old self).exact_total()
 
-  var reordered = report
-  for counter, count in @counts { reordered.counts[counter] = count }
-  proof covering_total_is_no_less(self, reordered)
-  proof covering_total_is_no_less(reordered, self)
-  self = reordered
+  var counters = @counts.keys()
+  if counters.is_sorted() { return }
+  counters.sort()
+
+  var sorted = Tally.new()
+  for counter in counters { sorted.counts[counter] = @count(counter) }
+  proof covering_total_is_no_less(self, sorted)
+  proof covering_total_is_no_less(sorted, self)
+  self = sorted
 }
 
 pub proof fn covering_total_is_no_less(larger: Tally, smaller: Tally) {

@@ -39,11 +39,11 @@ test "a boot's counts for two shifts are kept apart" {
   expect tally.subtotal(counter => counter.shift == 1) == 3 and tally.total() == 8
 }
 
-test "a merge that takes the report's order of counters keeps every higher count" {
+test "a merge that sorts the counters keeps every higher count" {
   var tally = tally_of([(3, 1, 7), (1, 1, 5), (2, 1, 1)])
   expect tally.merge(tally_of([(2, 1, 4), (2, 2, 2), (1, 1, 3)])) == 5
 
-  expected = tally_of([(2, 1, 4), (2, 2, 2), (1, 1, 5), (3, 1, 7)])
+  expected = tally_of([(1, 1, 5), (2, 1, 4), (2, 2, 2), (3, 1, 7)])
   expect tally == expected and tally.counts.keys() == expected.counts.keys()
 }
 
