@@ -464,6 +464,76 @@ test "a press skips a shift, forgets that, and counts into the old one again" wi
   check_play(2, expected)
 }
 
+test "a forgotten close puts two shifts' work in one figure" with scenarios {
+  expected = """
+    boot 1               # saving epoch 1
+    save 1               # running, and sends report 1
+    garment 1            # counted
+    tick 1               # saving its counts
+    save 1               # sends report 2
+    close 1 at 1         # now in shift 2
+    crash 1              # loses 0 unsaved
+    boot 1               # saving epoch 2
+    save 1               # running, and sends report 3
+    garment 1            # counted
+    garment 1            # counted
+    close 2 at 1         # not closed, since the press is in shift 1
+    close 1 at 1         # now in shift 2
+    close 2 at 1         # now in shift 3
+    tick 1               # saving its counts
+    save 1               # sends report 4
+
+    press  epoch  pressed  lost  shows
+        1      2        3     0      3
+
+    shift  pressed  lost  final
+        1        3     0      3
+        2        0     0      0
+
+    Garments: 3 pressed, 0 lost in crashes.
+    Every press shows 3.
+    """
+  check_play(1, expected)
+}
+
+test "a close is safe once its own press has left the list that's waited for" with scenarios {
+  expected = """
+    boot 1               # saving epoch 1
+    save 1               # running, and sends report 1
+    garment 1            # counted
+    tick 1               # saving its counts
+    close 1 at 1         # now in shift 2
+    save 1               # sends report 2
+    read 1 at 1          # 1 (1 + 0), waiting for 1, 2
+    crash 1              # loses 0 unsaved
+    boot 1               # saving epoch 2
+    save 1               # running, and sends report 3
+    read 1 at 1          # 1 (1 + 0), open
+    close 1 at 1         # now in shift 2
+    tick 1               # saving its counts
+    read 1 at 1          # 1 (1 + 0), waiting for 1, 2
+    save 1               # sends report 4
+    read 1 at 1          # 1 (1 + 0), waiting for 2
+    crash 1              # loses 0 unsaved
+    boot 1               # saving epoch 3
+    save 1               # running, and sends report 5
+    garment 1            # counted
+    read 1 at 1          # 1 (1 + 0), waiting for 2
+    read 2 at 1          # 1 (1 + 0), open
+
+    press  epoch  pressed  lost  shows
+        1      3        2     0      2
+        2      0        0     0    off
+
+    shift  pressed  lost  final
+        1        1     0      -
+
+    Garments: 2 pressed, 0 lost in crashes.
+    Not every press shows the same total.
+    """
+  check_play(2, expected)
+}
+
 test "only a close that moved a press gets a row, even if it's since been forgotten"
     with scenarios {
   refused = "boot 1\nclose 1 at 1\nsave 1\nclose 5 at 1\ngarment 1\n"
@@ -658,6 +728,33 @@ test "a garment that's in a save stays counted, and so does a final figure" with
 }
 
 // simulation.tests checks each of this shift's figures against its events.
+test "a garment that couldn't be taken back may still be lost with its save" with scenarios {
+  expected = """
+    boot 1               # saving epoch 1
+    save 1               # running, and sends report 1
+    garment 1            # counted
+    tick 1               # saving its counts
+    undo 1               # nothing to take back
+    crash 1              # loses 1 unsaved
+    boot 1               # saving epoch 2
+    save 1               # running, and sends report 2
+    close 1 at 1         # now in shift 2
+    tick 1               # saving its counts
+    save 1               # sends report 3
+    read 1 at 1          # 0 (0), final
+
+    press  epoch  pressed  lost  shows
+        1      2        1     1      0
+
+    shift  pressed  lost  final
+        1        1     1      0
+
+    Garments: 1 pressed, 1 lost in crashes.
+    Every press shows 0.
+    """
+  check_play(1, expected)
+}
+
 test "the default shift prints what README.md shows" with scenarios {
   expected = """
     Messages: 5676 sent, 1147 lost, 458 repeated.
@@ -674,6 +771,35 @@ test "the default shift prints what README.md shows" with scenarios {
     """
   with_command(() => {
     expect run_command("simulate") == CommandResult { stdout: "{expected}\n" }
+  })
+}
+
+test "a shift with many presses and long delays" with scenarios {
+  expected = """
+    Messages: 125488 sent, 24837 lost, 10134 repeated.
+    Crashes: 222, including 54 during startup.
+
+    press  epoch  pressed  lost  shows
+        1     22     1840    13  22355
+        2     20     1876    17  22355
+        3     21     1885    11  22355
+        4     13     1862    12  22355
+        5     23     1855    18  22355
+        6     15     1885    11  22355
+        7     15     1899    15  22355
+        8     18     1855    16  22355
+        9     14     1873    12  22355
+       10     18     1916    14  22355
+       11     16     1860    11  22355
+       12     15     1909    10  22355
+
+    Garments: 22515 pressed, 160 lost in crashes.
+    Every press shows 22355.
+    The totals settled 518s after the shift.
+    """
+  with_command(() => {
+    expect run_command("simulate --presses 12 --max-delay 10m")
+      == CommandResult { stdout: "{expected}\n" }
   })
 }
 
