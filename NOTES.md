@@ -27,6 +27,8 @@ The owner's answers to the earlier questions are the first five lines of "Other 
 11. A garment that's counted and then taken back straight away leaves every total and figure as it
     was.
 12. A script gives the same output and exit code, whether its lines end in LF, CR LF or a bare CR.
+13. Once a press reads a shift as final, or as waiting only for others, it never counts into that
+    shift again, whatever crashes follow.
 
 In these rules, a garment that was taken back is neither pressed nor lost.
 

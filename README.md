@@ -165,6 +165,8 @@ Shifts:
 - A shift reads as final exactly when the press knows that every press has saved in a later one.
 - A figure shown as final is the garments counted in that shift, less those lost, and so is each
   press's share. Whatever happens next, it stays right, and no press shows another final figure.
+- Once a press reads a shift as final, or as waiting only for others, it never counts into that
+  shift again, whatever crashes follow.
 - Once garments, undos and crashes stop, two rounds of reports make a shift whose close was saved
   final at every press. In a *round*, each press begins a new save, and all the others merge its
   report. Within a round, the order doesn't matter.
@@ -218,6 +220,6 @@ a count overflowed 64 bits, or if the simulation scheduled an event that can't h
 src/press.stet, src/tally.stet and src/saved_shifts.stet are the node. src/shop.stet joins presses
 to their storage and their reports, and has the claims about the whole shop and each event.
 src/agreement.stet proves that fresh reports bring agreement, src/figures.stet that final figures
-are right, src/finality.stet that they come, and src/undoing.stet that a garment taken back leaves
-no trace. src/simulation.stet, src/supervisor.stet and src/network.stet choose a shop's events at
-random, and src/script.stet reads them from text.
+are right and saved closes hold, src/finality.stet that final figures come, and src/undoing.stet
+that a garment taken back leaves no trace. src/simulation.stet, src/supervisor.stet and
+src/network.stet choose a shop's events at random, and src/script.stet reads them from text.

@@ -1,4 +1,5 @@
-// Why a figure that's shown as final is right and stays right, and why shifts add up.
+// Why a figure that's shown as final is right and stays right, why a close that's shown as safe
+// holds, and why shifts add up.
 part of shop
 
 // A shift's garments pressed, less those lost in crashes.
@@ -126,6 +127,31 @@ pub proof fn final_figure_is_right(shop: Shop, later: Shop, number: Int, shift: 
   }
 }
 
+// Whether a press reads a shift as final, or as waiting only for others.
+spec fn shows_safe_close(reading: Reading, number: Int) -> Bool {
+  match reading {
+    :not_begun | :open(_) => false
+    :waiting(_, presses) => not presses.has(number)
+    :final(_) => true
+  }
+}
+
+// A press only shows a close as safe once its own storage is in a later shift.
+proof fn safe_close_is_saved(shop: Shop, number: Int, shift: Shift) {
+  claim if shop.reading_at(number, shift) is some(reading) and shows_safe_close(reading, number) {
+    stored_shift(number, shop.stations) > shift
+  }
+
+  if shop.stations.get(number)?.press is some(press)
+      and shop.reading_at(number, shift) returns some(reading) {
+    presses = shop.stations.keys()
+    awaited = presses.filter(other => press.saved_shifts.at(other) <= shift)
+    prove presses.has(number)
+    prove if press.saved_shifts.at(number) <= shift { awaited.has(number) }
+    prove tells_of(reading, press, shift, presses)
+  }
+}
+
 // Applies events in any order, and skips those that can't happen. The program never calls this.
 pub fn Shop.run_events(edit self, events: [Event]) {
   // A figure that was shown as final is still right.
@@ -154,8 +180,26 @@ pub fn Shop.run_events(edit self, events: [Event]) {
     final_figure_is_right(self, self, second, shift)
   }
 
+  // A press that showed a close as safe is still in a later shift, and has counted nothing more
+  // into that one.
+  claim every shift: Shift {
+    every number: Int {
+      if (old self).reading_at(number, shift) is some(reading)
+          and shows_safe_close(reading, number) {
+        @shift_at(number) > shift
+          and (every counter: Counter {
+            if counter.boot.press == number and counter.shift == shift {
+              @pressed.count(counter) == (old @pressed).count(counter)
+            }
+          })
+      }
+    }
+  } by {
+    safe_close_is_saved(old self, number, shift)
+  }
+
   for event in events {
-    invariant @keeps_finished_shifts(old self)
+    invariant @keeps_finished_shifts(old self) and @keeps_saved_closes(old self)
 
     _ = @apply(event) catch _ { continue }
   }
@@ -171,6 +215,19 @@ pub spec fn Shop.keeps_finished_shifts(self, earlier: Shop) -> Bool {
       if earlier.has_left(counter.shift) {
         @pressed.count(counter) == earlier.pressed.count(counter)
           and @lost.count(counter) == earlier.lost.count(counter)
+      }
+    })
+}
+
+// Whether each press's storage is in the same shift or a later one, with no change to that press's
+// garments in the shifts before it.
+spec fn Shop.keeps_saved_closes(self, earlier: Shop) -> Bool {
+  (every number: Int {
+    stored_shift(number, @stations) >= stored_shift(number, earlier.stations)
+  })
+    and (every counter: Counter {
+      if counter.shift < stored_shift(counter.boot.press, earlier.stations) {
+        @pressed.count(counter) == earlier.pressed.count(counter)
       }
     })
 }
