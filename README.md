@@ -99,8 +99,13 @@ make none.
 Every press begins in shift 1. A supervisor closes a shift at any one press, and reports move the
 others. **A press counts into the old shift until it hears of the close,** so a shift's figure
 includes some garments that were finished after it ended. A press boots into its saved shift, so a
-crash can forget a move, and the press then counts into the old shift again. If no press had saved
-the close, it has to be made again.
+crash can forget a move, and the press then counts into the old shift again.
+
+**Check that your close held,** since a crash can forget it even after `now in shift 2`. Keep
+reading that shift at the press where you closed it. The close is safe once that press's own number
+has left `waiting for`, or the figure is final. If the shift reads `open` again, close it again.
+Otherwise the next shift's work goes into its figure. If it reads `not begun`, the crash has sent
+the press back further still, so first close the earlier shifts there, from the one that's `open`.
 
 | `read` gives | When |
 |-|-|
