@@ -1,13 +1,8 @@
 # Notes
 
 ## Open questions about the spec
-- Is it enough that an undo only reaches back to when the press's latest save began? That's at most
-  30 seconds by default, and may be a moment. The ticket doesn't say which garments a press "can
-  take back". One that's in a save is reported, or will be, so other presses would go on showing it
-  (against rules 1 and 6) unless a report took it away (against rule 3), and its shift's figure may
-  be final (rule 7). Those rules were kept, so such mistakes still go on paper.
-
-The owner's answers to the earlier questions are the first five lines of "Other rules".
+None. The owner's answers to the earlier ones are the first five lines of "Other rules", and
+README.md's rules on how far an undo reaches, a close made by mistake and a press that's cut off.
 
 ## Rules that must always hold
 1. No press ever shows more garments than the shop has pressed.

@@ -79,9 +79,12 @@ though the garment had never been counted. Another undo takes back the one befor
 
 **You can take back the garments that your press has counted since it last began to save.** It saves
 every 30 seconds by default, so you have 30 seconds at most, and only a moment if a save is about to
-begin. From then on the garment is on its way to the other presses, which never lower a count, so
-tell your supervisor of the mistake. You can't take back another press's garment, or one from before
-a crash.
+begin. You can't take back another press's garment, or one from before a crash.
+
+**If the undo is refused, tell your supervisor of the mistake, and of any crash straight after the
+refusal** or between the garment and the undo. Once the garment's save lands, it stays in the figure
+for good, and has to come off on paper. But a crash can lose that save, and the garment with it. It
+may then be out of the figure already, and a supervisor who subtracts it would book one too few.
 
 | `undo` gives | When |
 |-|-|
