@@ -69,8 +69,12 @@ work, crashes and message loss stop, while delays and repeats go on.
 
 Old epochs are kept forever, so reports grow with each boot and shift that has any work. A run
 that's twice as long takes about four times as long to simulate, and twice the presses take eight
-times. `play` keeps each report until it expires, so a script with thousands of boots needs its
-`expire` lines. A press also keeps eight bytes for each garment until its next save begins.
+times. A press also keeps eight bytes for each garment until its next save begins.
+
+**A long script needs its `expire` lines,** since `play` keeps each report until it expires.
+`trace --shift 168h` has 1,317 boots, and plays in under 30 MB, but takes 1.8 GB without those
+lines. That memory grows as the number of reports times the number of boots, so twice the length or
+twice the presses take four times as much. Even 42 hours take 120 MB.
 
 ## Taking back a garment
 
