@@ -123,6 +123,11 @@ the press back further still, so first close the earlier shifts there, from the 
 
 A crash may send a display from final back to waiting, but never to another final figure.
 
+**A close can't be taken back,** even one that was made by mistake.
+
+**A press that's cut off counts into the old shift, however long that lasts.** So a final figure can
+hold whole later shifts of that press's work, and it carries no mark of that.
+
 **A final figure takes two rounds of reports:** one to move every press, and one to tell of their
 saves. If every press is running and no message is lost, each round takes at most one report
 interval, a second for saves and the longest delay. By default, that's 5 minutes and 2 seconds from
@@ -221,7 +226,10 @@ Only tested:
   that's asked for, in short shifts and long ones.
 - That the message and crash figures match a shift's events, and the settling time its displays.
 - That outcomes, totals and readings match a model which tracks each garment by itself.
+- That a script plays the same with any mixture of line ends.
 - The command line, reading scripts, all that's printed, and that those parts don't panic.
+- That long delays, many presses, lost messages and crashes don't make merges much slower than plain
+  hash maps would be. test/speed.stet times the two side by side.
 
 Checked at run time: `simulate` checks that every press ends on the right total, and with `--shifts`
 on the right final figures. Those checks are proved to pass no wrong one. The program would stop if
