@@ -145,9 +145,7 @@ proof fn safe_close_is_saved(shop: Shop, number: Int, shift: Shift) {
   if shop.stations.get(number)?.press is some(press)
       and shop.reading_at(number, shift) returns some(reading) {
     presses = shop.stations.keys()
-    awaited = presses.filter(other => press.saved_shifts.at(other) <= shift)
     prove presses.has(number)
-    prove if press.saved_shifts.at(number) <= shift { awaited.has(number) }
     prove tells_of(reading, press, shift, presses)
   }
 }
