@@ -50,7 +50,8 @@ final figure.
 
 ## What a press does
 
-1. **At boot** it saves the next epoch, and takes no work until storage confirms that.
+1. **At boot** it saves the next epoch. Until storage confirms that, it shows what its storage
+   holds, takes no work and ignores reports. A press that's off takes and hears nothing either.
 2. **It counts** each garment under its own number, that epoch and its shift, starting from zero.
 3. **Every 30 seconds** (`--report-every`) it saves its shift and all that it knows, and then sends
    what it saved to every other press. It also reports as soon as it has started.
@@ -137,8 +138,8 @@ waiting until it's back. With the default faults, it typically takes about three
 `--shifts N` has `simulate` or `trace` work N shifts, each as long as `--shift`. A supervisor closes
 each as it ends, and retries a refused or forgotten close. The run goes on until all are final at
 every press. Once any close has moved a press, the summary has a row for each shift up to the
-highest such close, with a `-` unless every press shows its figure as final. `simulate --shifts 3`
-prints:
+highest such close, even if a crash has forgotten it, with a `-` unless every press shows its figure
+as final. `simulate --shifts 3` prints:
 
     shift  pressed  lost  final
         1     5606    62   5544
