@@ -1,6 +1,7 @@
 // A whole shop: its presses, their storage and the reports in the network. It has no clock and no
 // luck of its own. A driver picks each event, so what holds here holds for every order of events.
-part agreement, figures, finality, undoing
+part shop/invariant
+part proofs/agreement, proofs/figures, proofs/finality, proofs/undoing
 
 import ./press { Closing, Figure, Press, Reading, Record, Undoing }
 import ./saved_shifts { SavedShifts }
@@ -60,8 +61,10 @@ pub type Shop {
   reports: Map<Int, Record>,
   reports_sent: Int,
 }
+  // A station's counts are of real garments, and it can take back just those that are in no save.
   claim every number, station in @stations { station.is_sound(number, @pressed) }
   claim every _, station in @stations { station.can_undo_just_new_work() }
+  // A report in the network has been sent, and its counts are of real garments too.
   claim every number, _ in @reports { number <= @reports_sent }
   claim every _, report in @reports { @pressed.covers(report.tally) }
   // Reported work is never lost: any count that has left its press is in that press's storage.
@@ -81,78 +84,6 @@ pub type Shop {
   // No press knows of work in a shift that it hasn't begun.
   claim every _, report in @reports { report.tally.ends_by(report.shift) }
   claim every _, station in @stations { station.has_no_later_work() }
-
-// A count in the storage of the press that did the work.
-spec fn saved_count(counter: Counter, stations: Map<Int, Station>) -> Int {
-  if stations.get(counter.boot.press) is some(owner) {
-    owner.stored.tally.count(counter)
-  } else {
-    0
-  }
-}
-
-// The same, along with what that press has yet to save, if the boot is still going.
-spec fn kept_count(counter: Counter, stations: Map<Int, Station>) -> Int {
-  if stations.get(counter.boot.press) is some(owner)
-      and owner.press is some(press)
-      and press.boot == counter.boot {
-    press.tally.count(counter)
-  } else {
-    saved_count(counter, stations)
-  }
-}
-
-spec fn is_durable(counts: Tally, stations: Map<Int, Station>) -> Bool {
-  every counter: Counter { counts.count(counter) <= saved_count(counter, stations) }
-}
-
-// Of all that a station knows, only its current boot's counters may be ahead of their owner's
-// storage.
-spec fn Station.relies_on_saved_work(self, stations: Map<Int, Station>) -> Bool {
-  is_durable(@stored.tally, stations)
-    and (if @press is some(press) {
-      every counter: Counter {
-        counter.boot == press.boot or press.tally.count(counter) <= saved_count(counter, stations)
-      }
-    })
-}
-
-// What ties a station to the garments that were really pressed.
-spec fn Station.is_sound(self, number: Int, pressed: Tally) -> Bool {
-  pressed.covers(@stored.tally)
-    // No garment is pressed under an epoch that storage hasn't reached.
-    and (every counter: Counter {
-      if counter.boot.press == number and counter.boot.epoch > @stored.epoch {
-        pressed.count(counter) == 0
-      }
-    })
-    and (if @press is some(press) {
-      press.boot.press == number
-        and press.boot.epoch == @stored.epoch + (if press.is_ready { 0 } else { 1 })
-        and pressed.covers(press.tally)
-        // The boot's counters have all that was ever pressed under its epoch.
-        and press.tally.agrees_on(press.boot, pressed)
-        and press.tally.covers(@stored.tally)
-        and (if press.saving is some(record) { record.tally.covers(@stored.tally) })
-    })
-}
-
-// The record of the latest save to begin, whether or not it has completed.
-pub spec fn Station.latest_save(self) -> Record {
-  if @press is some(press) and press.saving is some(record) { record } else { @stored }
-}
-
-// Whether a press can take back just the garments of this boot that are in no save.
-spec fn Station.can_undo_just_new_work(self) -> Bool {
-  if @press is some(press) {
-    every counter: Counter {
-      if counter.boot == press.boot {
-        press.tally.count(counter)
-          == @latest_save().tally.count(counter) + press.undoable_count(counter)
-      }
-    }
-  }
-}
 
 // Every press begins switched off, with blank storage.
 pub fn Shop.new(presses: Int) -> Shop {

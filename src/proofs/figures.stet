@@ -21,65 +21,6 @@ pub spec fn Shop.has_left(self, shift: Shift) -> Bool {
   every _, station in @stations { station.stored.shift > shift }
 }
 
-spec fn stored_shift(number: Int, stations: Map<Int, Station>) -> Int {
-  if stations.get(number) is some(station) { station.stored.shift } else { 1 }
-}
-
-// Word of a save never travels without all of that press's work in earlier shifts.
-spec fn has_finished_work(
-  saved_shifts: SavedShifts,
-  counts: Tally,
-  pressed: Tally,
-  lost: Tally,
-) -> Bool {
-  every counter: Counter {
-    if counter.shift < saved_shifts.at(counter.boot.press) {
-      counts.count(counter) >= pressed.count(counter) - lost.count(counter)
-    }
-  }
-}
-
-// Whether each save that's told of has really reached its press's storage.
-spec fn have_landed(saved_shifts: SavedShifts, stations: Map<Int, Station>) -> Bool {
-  every number: Int { saved_shifts.at(number) <= stored_shift(number, stations) }
-}
-
-spec fn Station.has_finished_work(self, pressed: Tally, lost: Tally) -> Bool {
-  has_finished_work(@stored.saved_shifts, @stored.tally, pressed, lost)
-    and (if @press is some(press) {
-      has_finished_work(press.saved_shifts, press.tally, pressed, lost)
-        and (if press.saving is some(record) {
-          has_finished_work(record.saved_shifts, record.tally, pressed, lost)
-        })
-    })
-}
-
-// Of the saves that a station tells of, only the one under way may not have landed.
-spec fn Station.tells_of_real_saves(self, number: Int, stations: Map<Int, Station>) -> Bool {
-  have_landed(@stored.saved_shifts, stations)
-    and @stored.saved_shifts.at(number) == @stored.shift
-    and (if @press is some(press) {
-      have_landed(press.saved_shifts, stations)
-        and press.saved_shifts.at(number) == @stored.shift
-        and @stored.shift <= press.shift
-        and (if press.saving is some(record) {
-          @stored.shift <= record.shift <= press.shift
-            and record.saved_shifts.at(number) == record.shift
-            and (every other: Int {
-              other == number or record.saved_shifts.at(other) <= stored_shift(other, stations)
-            })
-        })
-    })
-}
-
-spec fn Station.has_no_later_work(self) -> Bool {
-  @stored.tally.ends_by(@stored.shift)
-    and (if @press is some(press) {
-      press.tally.ends_by(press.shift)
-        and (if press.saving is some(record) { record.tally.ends_by(record.shift) })
-    })
-}
-
 // Whether a reading gives the press's counts for the shift, and the state that the shift is in.
 pub spec fn tells_of(reading: Reading, press: Press, shift: Shift, presses: [Int]) -> Bool {
   awaited = presses.filter(other => press.saved_shifts.at(other) <= shift)
