@@ -1,6 +1,6 @@
 // A whole shop: its presses, their storage and the reports in the network. It has no clock and no
 // luck of its own. A driver picks each event, so what holds here holds for every order of events.
-part shop/invariant
+part shop/displays, shop/invariant
 part proofs/agreement, proofs/figures, proofs/finality, proofs/undoing
 
 import ./press { Closing, Figure, Press, Reading, Record, Undoing }
@@ -99,115 +99,11 @@ pub fn Shop.new(presses: Int) -> Shop {
   Shop { stations, pressed: Tally.new(), lost: Tally.new(), reports: Map(), reports_sent: 0 }
 }
 
-// The garments pressed, less those lost in crashes.
-pub spec fn Shop.right_total(self) -> Int { @pressed.exact_total() - @lost.exact_total() }
-
-// The total that a supervisor reads at a press, or none if it's off.
-pub fn Shop.total_at(self, number: Int) -> Int? {
-  claim never panics except [prelude.Slice.sum]  // The total could overflow 64 bits.
-
-  // A press that's on shows the sum of its counts.
-  claim match @stations.get(number)?.press {
-    some(press) => result is some(total) and total == press.tally.exact_total()
-    none => result is none
-  }
-
-  // No press ever shows more garments than the shop has pressed.
-  claim if result is some(total) { total <= @pressed.exact_total() }
-
-  // Nor does it show one that a crash has wiped out.
-  claim if result is some(total) { total <= @right_total() }
-
-  station = try @stations.get(number)
-  press = try station.press
-  proof tally.parts_add_up(@pressed, press.tally, @lost)
-  press.tally.total()
-}
-
-// Whether a press knows that every press, itself included, has saved in a later shift.
-pub spec fn Shop.is_final_at(self, number: Int, shift: Int) -> Bool {
-  @stations.has(number) and every owner, _ in @stations { @knows_of_save(number, owner, shift + 1) }
-}
-
-// What a supervisor reads of a shift at a press, or none if it's off.
-pub fn Shop.reading_at(self, number: Int, shift: Shift) -> Reading? {
-  claim match @stations.get(number)?.press {
-    some(press) => result is some(reading) and tells_of(reading, press, shift, @stations.keys())
-    none => result is none
-  }
-
-  claim (result is some(:final(_))) == @is_final_at(number, shift)
-
-  station = try @stations.get(number)
-  press = try station.press
-  press.read(shift, @stations.keys())
-}
-
-// The totals that a press shows as final, from shift 1 on. It shows none while it's off.
-pub fn Shop.final_figures_at(self, number: Int) -> List<Int> {
-  claim every shift: Shift { (shift <= result.size) == @is_final_at(number, shift) }
-  claim if @stations.get(number)?.press is some(press) {
-    every index, total in result { total == press.tally.shift_total(index + 1) }
-  }
-
-  station = @stations.get(number) else return []
-  press = station.press else return []
-  press.tally.totals_by_shift(press.last_final_shift(@stations.keys()))
-}
-
-// Whether every press shows a shift as final.
-pub fn Shop.is_final_everywhere(self, shift: Shift) -> Bool {
-  presses = @stations.keys()
-  @stations.all(
-    (_, station) => station.press is some(press) and press.last_final_shift(presses) >= shift
-  )
-}
-
 // The latest shift that any press is in, or will boot into.
 pub fn Shop.latest_shift(self) -> Shift {
   var latest: Shift = 1
   for _, station in @stations { latest = max(latest, station.shift()) }
   latest
-}
-
-// Whether a press has saved all of its own work, and has heard what each press has saved of theirs.
-pub spec fn Shop.is_up_to_date(self, number: Int) -> Bool {
-  @stations.get(number) is some(station)
-    and station.press is some(press)
-    and press.tally.agrees_on(press.boot, station.stored.tally)
-    and (every counter: Counter {
-      press.tally.count(counter) >= saved_count(counter, @stations)
-    })
-}
-
-// Whatever went wrong before, presses that have heard everyone's latest report show one total.
-pub proof fn up_to_date_presses_agree(shop: Shop, first: Int, second: Int) {
-  require shop.is_up_to_date(first) and shop.is_up_to_date(second)
-
-  claim shop.total_at(first) == shop.total_at(second)
-
-  if shop.stations[first].press is some(one) and shop.stations[second].press is some(other) {
-    tally.covering_total_is_no_less(one.tally, other.tally)
-    tally.covering_total_is_no_less(other.tally, one.tally)
-  }
-}
-
-// Whether no press has a garment that its crash could lose.
-pub spec fn Shop.has_saved_all_work(self) -> Bool {
-  every _, station in @stations {
-    if station.press is some(press) { press.tally.agrees_on(press.boot, station.stored.tally) }
-  }
-}
-
-// What they agree on: once all work is saved, it's the garments pressed, less those lost.
-pub proof fn up_to_date_press_is_right(shop: Shop, number: Int) {
-  require shop.is_up_to_date(number) and shop.has_saved_all_work()
-
-  claim shop.total_at(number) is some(total) and total == shop.right_total()
-
-  if shop.stations[number].press is some(press) {
-    tally.parts_add_up(shop.pressed, press.tally, shop.lost)
-  }
 }
 
 // Whether a press is on, and has finished starting.

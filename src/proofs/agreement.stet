@@ -312,3 +312,43 @@ proof fn informed_press_is_right(shop: Shop, number: Int) {
     tally.parts_add_up(shop.pressed, press.tally, shop.lost)
   }
 }
+
+// Whether a press has saved all of its own work, and has heard what each press has saved of theirs.
+pub spec fn Shop.is_up_to_date(self, number: Int) -> Bool {
+  @stations.get(number) is some(station)
+    and station.press is some(press)
+    and press.tally.agrees_on(press.boot, station.stored.tally)
+    and (every counter: Counter {
+      press.tally.count(counter) >= saved_count(counter, @stations)
+    })
+}
+
+// Whatever went wrong before, presses that have heard everyone's latest report show one total.
+pub proof fn up_to_date_presses_agree(shop: Shop, first: Int, second: Int) {
+  require shop.is_up_to_date(first) and shop.is_up_to_date(second)
+
+  claim shop.total_at(first) == shop.total_at(second)
+
+  if shop.stations[first].press is some(one) and shop.stations[second].press is some(other) {
+    tally.covering_total_is_no_less(one.tally, other.tally)
+    tally.covering_total_is_no_less(other.tally, one.tally)
+  }
+}
+
+// Whether no press has a garment that its crash could lose.
+pub spec fn Shop.has_saved_all_work(self) -> Bool {
+  every _, station in @stations {
+    if station.press is some(press) { press.tally.agrees_on(press.boot, station.stored.tally) }
+  }
+}
+
+// What they agree on: once all work is saved, it's the garments pressed, less those lost.
+pub proof fn up_to_date_press_is_right(shop: Shop, number: Int) {
+  require shop.is_up_to_date(number) and shop.has_saved_all_work()
+
+  claim shop.total_at(number) is some(total) and total == shop.right_total()
+
+  if shop.stations[number].press is some(press) {
+    tally.parts_add_up(shop.pressed, press.tally, shop.lost)
+  }
+}

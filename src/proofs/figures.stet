@@ -21,29 +21,6 @@ pub spec fn Shop.has_left(self, shift: Shift) -> Bool {
   every _, station in @stations { station.stored.shift > shift }
 }
 
-// Whether a reading gives the press's counts for the shift, and the state that the shift is in.
-pub spec fn tells_of(reading: Reading, press: Press, shift: Shift, presses: [Int]) -> Bool {
-  awaited = presses.filter(other => press.saved_shifts.at(other) <= shift)
-  match reading {
-    :not_begun => press.shift < shift
-    :open(figure) => is_figure_of(figure, press.tally, shift, presses) and press.shift == shift
-    :waiting(figure, named) => is_figure_of(figure, press.tally, shift, presses)
-      and press.shift > shift
-      and named == awaited
-      and named.size > 0
-    :final(figure) => is_figure_of(figure, press.tally, shift, presses)
-      and press.shift > shift
-      and awaited.size == 0
-  }
-}
-
-// Whether a figure has these counts' total for the shift, and each press's share of it.
-spec fn is_figure_of(figure: Figure, counts: Tally, shift: Shift, presses: [Int]) -> Bool {
-  figure.total == counts.shift_total(shift)
-    and figure.shares.size == presses.size
-    and (every index, owner in presses { figure.shares[index] == counts.share(shift, owner) })
-}
-
 // Every garment counts in just one shift, so the shifts that a press has begun add up to its total.
 pub proof fn shifts_add_up_to_the_total(shop: Shop, number: Int) {
   claim if shop.stations.get(number)?.press is some(press) {

@@ -7,13 +7,6 @@ pub spec fn Shop.shift_at(self, number: Int) -> Int {
   if @stations.get(number) is some(station) { station.shift() } else { 1 }
 }
 
-// Whether a listener has reached a shift, and knows that another press has saved in it or later.
-pub spec fn Shop.knows_of_save(self, listener: Int, owner: Int, shift: Int) -> Bool {
-  @stations.get(listener)?.press is some(press)
-    and press.shift >= shift
-    and press.saved_shifts.at(owner) >= shift
-}
-
 spec fn tells_of_save(record: Record, owner: Int, shift: Int) -> Bool {
   record.shift >= shift and record.saved_shifts.at(owner) >= shift
 }
