@@ -1,6 +1,6 @@
 // A whole shop: its presses, their storage and the reports in the network. It has no clock and no
 // luck of its own. A driver picks each event, so what holds here holds for every order of events.
-part shop/displays, shop/invariant
+part shop/displays, shop/events, shop/invariant
 part proofs/agreement, proofs/figures, proofs/finality, proofs/undoing
 
 import ./press { Closing, Figure, Press, Reading, Record, Undoing }
@@ -120,15 +120,6 @@ pub spec fn Event.place(self) -> Int? {
   }
 }
 
-// What a station's storage holds after a crash.
-pub spec fn Station.stored_after_crash(self, save_lands: Bool) -> Record {
-  if save_lands and @press is some(press) and press.saving is some(record) {
-    record
-  } else {
-    @stored
-  }
-}
-
 pub spec fn Shop.can_happen(self, event: Event) -> Bool {
   match event {
     :boot(number) => @stations.get(number) is some(station) and station.press is none
@@ -148,45 +139,24 @@ pub fn Shop.apply(edit self, event: Event) -> Outcome {
   claim succeeds == (old self).can_happen(event)
   claim if fails { identical(self, old self) }
 
+  // Any other keeps its own promises, which stand beside its code in shop/events.stet.
+  claim if succeeds {
+    match event {
+      :boot(number) => boot_promises(old self, self, number, result)
+      :garment(number) => garment_promises(old self, self, number, result)
+      :undo(number) => undo_promises(old self, self, number, result)
+      :crash(number, save_lands) => crash_promises(old self, self, number, save_lands, result)
+      else => true
+    }
+  }
+
   // An event leaves every other press as it was, both its memory and its storage.
   claim every number: Int {
     event.place() == number or identical(@stations.get(number), (old @stations).get(number))
   }
 
-  // `pressed` grows by one for each garment at a running press, and falls by one for each that's
-  // taken back. Nothing else changes it.
-  claim @pressed.exact_total() - (old @pressed).exact_total()
-    == if event is :garment(number) and (old self).is_running(number) {
-      1
-    } else if event is :undo(_) and succeeds and result is :undoing(:taken_back(_)) {
-      -1
-    } else {
-      0
-    }
-
+  // Nothing but a garment or an undo changes the garments pressed.
   claim event is :garment(_) | :undo(_) or identical(@pressed, old @pressed)
-
-  // That garment belongs to the shift that its press is in.
-  claim if event is :garment(number) and (old self).is_running(number) {
-    (old @stations)[number].press is some(press)
-      and (every counter: Counter {
-        is_current = counter == Counter { boot: press.boot, shift: press.shift }
-        @pressed.count(counter) == (old @pressed).count(counter) + (if is_current { 1 } else { 0 })
-      })
-  }
-
-  // A press only counts under the epoch that its storage holds.
-  claim if event is :garment(number) and succeeds and result is :counted {
-    (old @stations)[number].press?.boot.epoch == (old @stations)[number].stored.epoch
-  }
-
-  // No garment has ever been pressed under a new boot's epoch.
-  claim if event is :boot(number) and succeeds {
-    @stations[number].press is some(press)
-      and (every counter: Counter {
-        if counter.boot == press.boot { @pressed.count(counter) == 0 }
-      })
-  }
 
   // Storage never goes back.
   claim every number, was in old @stations {
@@ -194,23 +164,6 @@ pub fn Shop.apply(edit self, event: Event) -> Outcome {
       and now.stored.epoch >= was.stored.epoch
       and now.stored.shift >= was.stored.shift
       and now.stored.tally.covers(was.stored.tally)
-  }
-
-  // A crash loses the garments that this boot has pressed and storage lacks, and no others.
-  claim if event is :crash(number, save_lands)
-      and (old @stations).get(number) is some(was)
-      and was.press is some(press) {
-    stored = was.stored_after_crash(save_lands)
-    succeeds
-      and result is :crashed(lost)
-      and @stations[number].press is none
-      and identical(@stations[number].stored, stored)
-      and @lost.exact_total() == (old @lost).exact_total() + lost
-      and (every counter: Counter {
-        unsaved = (old @pressed).count(counter) - stored.tally.count(counter)
-        @lost.count(counter)
-          == (old @lost).count(counter) + (if counter.boot == press.boot { unsaved } else { 0 })
-      })
   }
 
   // Nothing but a crash loses a garment.
@@ -230,86 +183,9 @@ pub fn Shop.apply(edit self, event: Event) -> Outcome {
     every number, was in old @stations { identical(@stations[number].stored, was.stored) }
   }
 
-  // A boot switches the press on, with what its storage holds. It can't run until it has saved the
-  // next epoch, so no two boots of a press get to run under one.
-  claim if event is :boot(number) and succeeds {
-    was = (old @stations)[number]
-    @stations[number].press is some(press)
-      and identical(press.tally, was.stored.tally)
-      and not press.is_ready
-      and result is :starting(epoch)
-      and epoch == was.stored.epoch + 1
-      and press.saving?.epoch == epoch
-  }
-
-  // A press that's off or starting takes no garment and hears no report.
-  claim if event is :garment(number) | :deliver(_, number)
-      and succeeds
-      and not (old self).is_running(number) {
-    identical(self, old self)
-      and result == if event is :garment(_) { :not_pressed } else { :not_heard }
-  }
-
-  // A running press adds a garment to this boot's counter for its shift, and carries on with any
-  // save.
-  claim if event is :garment(number) and (old self).is_running(number) {
-    (old @stations)[number].press is some(before)
-      and @stations[number].press is some(after)
-      and (every counter: Counter {
-        after.tally.count(counter)
-          == before.tally.count(counter)
-            + (if counter == Counter { boot: before.boot, shift: before.shift } { 1 } else { 0 })
-      })
-      and after.is_ready
-      and identical(after.saving, before.saving)
-      and succeeds
-      and result is :counted
-  }
-
-  // An undo that takes nothing back changes nothing, and says whether the press was running.
-  claim if event is :undo(number) and succeeds and result is not :undoing(:taken_back(_)) {
-    identical(self, old self)
-      and result == :undoing(if @is_running(number) { :nothing_left } else { :not_running })
-  }
-
-  // It takes one back just if the press is running, with a garment of this boot that's in no save.
-  claim if event is :undo(number) and succeeds {
-    was = (old @stations)[number]
-    (result is :undoing(:taken_back(_)))
-      == (was.press is some(press)
-        and press.is_ready
-        and not press.tally.agrees_on(press.boot, was.latest_save().tally))
-  }
-
-  // That's the last such garment, which is in the latest shift to have one, as a boot never goes
-  // back a shift. It comes off the display and `pressed`, and no save begins or changes.
-  claim if event is :undo(number) and succeeds and result is :undoing(:taken_back(shift)) {
-    saved = (old @stations)[number].latest_save().tally
-    (old @stations)[number].press is some(before)
-      and @stations[number].press is some(after)
-      and (every counter: Counter {
-        taken = if counter == Counter { boot: before.boot, shift } { 1 } else { 0 }
-        after.tally.count(counter) == before.tally.count(counter) - taken
-          and @pressed.count(counter) == (old @pressed).count(counter) - taken
-          and after.tally.count(counter) >= saved.count(counter)
-          and (if counter.boot == before.boot and counter.shift > shift {
-            before.tally.count(counter) == saved.count(counter)
-          })
-      })
-      and after.tally.exact_total() == before.tally.exact_total() - 1
-      and after.is_ready
-      and identical(after.saving, before.saving)
-  }
-
-  // Whatever it answers, an undo never takes a garment that another press counted.
-  claim if event is :undo(number) {
-    every counter: Counter {
-      if counter.boot.press != number {
-        @pressed.count(counter) == (old @pressed).count(counter)
-          and @stations.get(number)?.press?.tally.count(counter)
-            == (old @stations).get(number)?.press?.tally.count(counter)
-      }
-    }
+  // A press that's off or starting hears no report.
+  claim if event is :deliver(_, number) and succeeds and not (old self).is_running(number) {
+    identical(self, old self) and result is :not_heard
   }
 
   // A press learns nothing from its own ticks and saves.
@@ -357,16 +233,13 @@ pub fn Shop.apply(edit self, event: Event) -> Outcome {
       and (if before.tally.covers(sent) { added == 0 })
   }
 
-  // A press boots into its saved shift, and only leaves it for a close or a report.
-  claim if event is :boot(number) | :garment(number) | :undo(number) | :tick(number) | :save(number)
-      and succeeds {
+  // A press stays in its shift through a tick or a save.
+  claim if event is :tick(number) | :save(number) and succeeds {
     @stations[number].shift() == (old @stations)[number].shift()
   }
 
   // A save is in the shift where it began.
-  claim if event is :boot(number) | :tick(number)
-      and succeeds
-      and result is :starting(_) | :saving {
+  claim if event is :tick(number) and succeeds and result is :saving {
     @stations[number].press?.saving?.shift == @stations[number].shift()
   }
 
@@ -425,7 +298,7 @@ pub fn Shop.apply(edit self, event: Event) -> Outcome {
     }
   }
 
-  // That's saved along with its counts, and a boot knows just what was saved.
+  // That's saved along with its counts.
   claim if event is :tick(number) and succeeds and result is :saving {
     @stations[number].press is some(press)
       and press.saving is some(record)
@@ -433,14 +306,6 @@ pub fn Shop.apply(edit self, event: Event) -> Outcome {
         record.saved_shifts.at(owner)
           == if owner == number { press.shift } else { press.saved_shifts.at(owner) }
       })
-  }
-
-  claim if event is :boot(number) and succeeds {
-    stored = (old @stations)[number].stored.saved_shifts
-    @stations[number].press is some(press)
-      and identical(press.saved_shifts, stored)
-      and press.saving is some(record)
-      and identical(record.saved_shifts, stored)
   }
 
   // Once every press has saved in a later shift, no garment is pressed in it or lost from it.
@@ -476,31 +341,6 @@ pub fn Shop.apply(edit self, event: Event) -> Outcome {
   }
 }
 
-fn Shop.boot(edit self, number: Int) -> Outcome {
-  edit station = @stations.get(number) else fail Impossible.no_such_press
-  if station.press is not none { fail Impossible.already_on }
-  press = Press.start(number, station.stored)
-  epoch = press.boot.epoch
-  station.press = press
-  :starting(epoch)
-}
-
-fn Shop.garment(edit self, number: Int) -> Outcome {
-  edit station = @stations.get(number) else fail Impossible.no_such_press
-  edit press = station.press else return :not_pressed
-  if not press.count_garment() { return :not_pressed }
-  @pressed.add_garments(press.counter(), 1)
-  :counted
-}
-
-fn Shop.undo(edit self, number: Int) -> Outcome {
-  edit station = @stations.get(number) else fail Impossible.no_such_press
-  edit press = station.press else return :undoing(:not_running)
-  undoing = press.undo()
-  if undoing is :taken_back(shift) { @pressed.remove_garment(Counter { boot: press.boot, shift }) }
-  :undoing(undoing)
-}
-
 fn Shop.tick(edit self, number: Int) -> Outcome {
   edit station = @stations.get(number) else fail Impossible.no_such_press
   edit press = station.press else fail Impossible.off
@@ -525,13 +365,6 @@ fn Shop.save(edit self, number: Int) -> Outcome {
   @reports_sent = @reports_sent.checked_add(1) else overflow()
   @reports[@reports_sent] = report
   :reported(@reports_sent, is_first)
-}
-
-fn Shop.crash(edit self, number: Int, save_lands: Bool) -> Outcome {
-  edit station = @stations.get(number) else fail Impossible.no_such_press
-  press = station.press.take() else fail Impossible.off
-  if save_lands and press.saving is some(record) { station.stored = record }
-  :crashed(@lost.add_unsaved(press.boot, press.tally, station.stored.tally))
 }
 
 fn Shop.deliver(edit self, report_number: Int, number: Int) -> Outcome {
