@@ -139,35 +139,30 @@ pub fn Shop.apply(edit self, event: Event) -> Outcome {
   claim succeeds == (old self).can_happen(event)
   claim if fails { identical(self, old self) }
 
-  // Any other keeps its own promises, which stand beside its code in shop/events.stet.
-  claim if succeeds {
-    match event {
-      :boot(number) => boot_promises(old self, self, number, result)
-      :garment(number) => garment_promises(old self, self, number, result)
-      :undo(number) => undo_promises(old self, self, number, result)
-      :crash(number, save_lands) => crash_promises(old self, self, number, save_lands, result)
-      else => true
-    }
-  }
-
   // An event leaves every other press as it was, both its memory and its storage.
   claim every number: Int {
     event.place() == number or identical(@stations.get(number), (old @stations).get(number))
   }
 
-  // Nothing but a garment or an undo changes the garments pressed.
+  // The garments pressed, those lost and the latest close only change by their own events.
   claim event is :garment(_) | :undo(_) or identical(@pressed, old @pressed)
+  claim event is :crash(_, _) or identical(@lost, old @lost)
+  claim event is :close(_, _) or @last_closed == old @last_closed
 
-  // Storage never goes back.
+  // Once every press has saved in a later shift, no garment is pressed in it or lost from it.
+  claim @keeps_finished_shifts(old self)
+
+  // Storage only changes when a save completes, or lands in a crash, and it never goes back.
+  claim if event is not :save(_) | :crash(_, _) {
+    every number, was in old @stations { identical(@stations[number].stored, was.stored) }
+  }
+
   claim every number, was in old @stations {
     @stations.get(number) is some(now)
       and now.stored.epoch >= was.stored.epoch
       and now.stored.shift >= was.stored.shift
       and now.stored.tally.covers(was.stored.tally)
   }
-
-  // Nothing but a crash loses a garment.
-  claim event is :crash(_, _) or identical(@lost, old @lost)
 
   // Nothing but a crash or an undo lowers a count that a press shows.
   claim if event is not :crash(_, _) | :undo(_) {
@@ -178,142 +173,13 @@ pub fn Shop.apply(edit self, event: Event) -> Outcome {
     }
   }
 
-  // Storage only changes when a save completes, or lands in a crash.
-  claim if event is not :save(_) | :crash(_, _) {
-    every number, was in old @stations { identical(@stations[number].stored, was.stored) }
-  }
-
-  // A press that's off or starting hears no report.
-  claim if event is :deliver(_, number) and succeeds and not (old self).is_running(number) {
-    identical(self, old self) and result is :not_heard
-  }
-
-  // A press learns nothing from its own ticks and saves.
-  claim if event is :tick(number) | :save(number) {
-    identical(@stations.get(number)?.press?.tally, (old @stations).get(number)?.press?.tally)
-  }
-
-  // A tick begins to save all that the press knows, unless a save is under way.
-  claim if event is :tick(number) and succeeds {
-    (old @stations)[number].press is some(before)
-      and @stations[number].press is some(after)
-      and after.is_ready == before.is_ready
-      and if before.saving is none {
-        result is :saving and after.saving is some(record) and identical(record.tally, before.tally)
-      } else {
-        result is :already_saving and identical(after, before)
-      }
-  }
-
-  // A save stores that record, sends it as a new report, and leaves the press running.
-  claim if event is :save(number) and succeeds {
-    (old @stations)[number].press?.saving is some(record)
-      and identical(@stations[number].stored, record)
-      and @is_running(number)
-      and @stations[number].press?.saving is none
-      and result is :reported(report, _)
-      and report == @reports_sent
-      and report > old @reports_sent
-      and identical(@reports.get(report), some(record))
-  }
-
-  // A running press keeps the higher of each count, and its total rises by what was news.
-  // That's nothing if the report is a repeat, or stale.
-  claim if event is :deliver(report, number) and succeeds and (old self).is_running(number) {
-    sent = (old @reports)[report].tally
-    (old @stations)[number].press is some(before)
-      and @stations[number].press is some(after)
-      and (every counter: Counter {
-        after.tally.count(counter) == max(before.tally.count(counter), sent.count(counter))
-      })
-      and after.is_ready
-      and identical(after.saving, before.saving)
-      and result is :merged(added, _)
-      and after.tally.exact_total() == before.tally.exact_total() + added
-      and (if before.tally.covers(sent) { added == 0 })
-  }
-
-  // A press stays in its shift through a tick or a save.
-  claim if event is :tick(number) | :save(number) and succeeds {
-    @stations[number].shift() == (old @stations)[number].shift()
-  }
-
-  // A save is in the shift where it began.
-  claim if event is :tick(number) and succeeds and result is :saving {
-    @stations[number].press?.saving?.shift == @stations[number].shift()
-  }
-
-  // A report from a later shift moves a running press there, and no other report moves it.
-  claim if event is :deliver(report, number) and succeeds and (old self).is_running(number) {
-    (before, sent) = ((old @stations)[number].shift(), (old @reports)[report].shift)
-    @stations[number].shift() == max(before, sent)
-      and result is :merged(_, moved_to)
-      and moved_to == if sent > before { some(sent) } else { none }
-  }
-
-  // A close moves a press that's running in that shift to the next, and begins no save. Any other
-  // close changes nothing.
-  claim if event is :close(shift, number) and succeeds {
-    was = (old @stations)[number]
-    if (old self).is_running(number) and was.shift() == shift {
-      was.press is some(before)
-        and @stations[number].press is some(after)
-        and identical((after.tally, after.saving), (before.tally, before.saving))
-        and after.is_ready
-        and after.shift == shift + 1
-        and result == :closing(:moved(after.shift))
-        and @last_closed == max(old @last_closed, shift)
-    } else {
-      identical(self, old self)
-        and result == :closing(
-          if not @is_running(number) {
-            :not_running
-          } else if was.shift() > shift {
-            :already_closed
-          } else {
-            :behind(was.shift())
-          }
-        )
-    }
-  }
-
-  claim event is :close(_, _) or @last_closed == old @last_closed
-
-  // A press that's on only learns of saves from its own save, or from a report.
-  claim if event is not :boot(_) | :crash(_, _) and succeeds {
+  // A press that stays on only learns of saves from its own save, or from a report.
+  claim if event is not :save(_) | :deliver(_, _) | :crash(_, _) {
     every number, was in old @stations {
       if was.press is some(before) {
-        @stations[number].press is some(after)
-          and (every owner: Int {
-            news = match event {
-              :save(at) if at == number and owner == number => @stations[number].stored.shift
-              :deliver(report, at) if at == number and before.is_ready =>
-                (old @reports)[report].saved_shifts.at(owner)
-              else => 1
-            }
-
-            after.saved_shifts.at(owner) == max(before.saved_shifts.at(owner), news)
-          })
+        @stations[number].press is some(now) and identical(now.saved_shifts, before.saved_shifts)
       }
     }
-  }
-
-  // That's saved along with its counts.
-  claim if event is :tick(number) and succeeds and result is :saving {
-    @stations[number].press is some(press)
-      and press.saving is some(record)
-      and (every owner: Int {
-        record.saved_shifts.at(owner)
-          == if owner == number { press.shift } else { press.saved_shifts.at(owner) }
-      })
-  }
-
-  // Once every press has saved in a later shift, no garment is pressed in it or lost from it.
-  claim @keeps_finished_shifts(old self)
-
-  // A read changes nothing.
-  claim if event is :read(shift, number) and succeeds {
-    identical(self, old self) and result == :reading(@reading_at(number, shift))
   }
 
   // A report stays as it was sent until it expires, so a repeat says the same as the first copy.
@@ -321,10 +187,35 @@ pub fn Shop.apply(edit self, event: Event) -> Outcome {
     event == :expire(number) or identical(@reports.get(number), some(report))
   }
 
-  // Only a save puts a report in the network, and one that has expired is gone.
+  // Only a save puts a report in the network.
   claim every number, _ in @reports {
-    event != :expire(number)
-      and ((old @reports).has(number) or (event is :save(_) and number == @reports_sent))
+    (old @reports).has(number) or (event is :save(_) and number == @reports_sent)
+  }
+
+  // Each event also keeps its own promises, which stand beside its code in shop/events.stet.
+  claim if event is :boot(number) and succeeds { boot_promises(old self, self, number, result) }
+  claim if event is :garment(number) and succeeds {
+    garment_promises(old self, self, number, result)
+  }
+
+  claim if event is :undo(number) and succeeds { undo_promises(old self, self, number, result) }
+  claim if event is :tick(number) and succeeds { tick_promises(old self, self, number, result) }
+  claim if event is :save(number) and succeeds { save_promises(old self, self, number, result) }
+  claim if event is :crash(number, save_lands) and succeeds {
+    crash_promises(old self, self, number, save_lands, result)
+  }
+
+  claim if event is :deliver(report, number) and succeeds {
+    deliver_promises(old self, self, report, number, result)
+  }
+
+  claim if event is :expire(report) and succeeds { expire_promises(self, report, result) }
+  claim if event is :close(shift, number) and succeeds {
+    close_promises(old self, self, shift, number, result)
+  }
+
+  claim if event is :read(shift, number) and succeeds {
+    read_promises(old self, self, shift, number, result)
   }
 
   match event {
@@ -339,63 +230,4 @@ pub fn Shop.apply(edit self, event: Event) -> Outcome {
     :close(shift, number) => @close(shift, number)
     :read(shift, number) => @read(shift, number)
   }
-}
-
-fn Shop.tick(edit self, number: Int) -> Outcome {
-  edit station = @stations.get(number) else fail Impossible.no_such_press
-  edit press = station.press else fail Impossible.off
-  if press.tick() { :saving } else { :already_saving }
-}
-
-fn Shop.save(edit self, number: Int) -> Outcome {
-  // Storage gets the record that the press asked for, and the report says exactly the same.
-  claim if succeeds {
-    (old @stations)[number].press is some(press)
-      and press.saving is some(record)
-      and identical(@stations[number].stored, record)
-      and result is :reported(report, _)
-      and identical(@reports[report], record)
-  }
-
-  edit station = @stations.get(number) else fail Impossible.no_such_press
-  edit press = station.press else fail Impossible.off
-  station.stored = press.saving else fail Impossible.not_saving
-  is_first = not press.is_ready
-  report = press.confirm_save() else panic("a save was under way")
-  @reports_sent = @reports_sent.checked_add(1) else overflow()
-  @reports[@reports_sent] = report
-  :reported(@reports_sent, is_first)
-}
-
-fn Shop.deliver(edit self, report_number: Int, number: Int) -> Outcome {
-  // A running press comes away knowing all that the report says.
-  claim if (old self).is_running(number) and (old @reports).get(report_number) is some(sent) {
-    @stations[number].press is some(receiver) and receiver.tally.covers(sent.tally)
-  }
-
-  report = @reports.get(report_number) else fail Impossible.no_such_report
-  edit station = @stations.get(number) else fail Impossible.no_such_press
-  edit press = station.press else return :not_heard
-  news = press.receive(report) else return :not_heard
-  :merged(news.added, news.moved_to)
-}
-
-fn Shop.expire(edit self, report_number: Int) -> Outcome {
-  if @reports.swap_remove(report_number) is none { fail Impossible.no_such_report }
-  :expired
-}
-
-fn Shop.close(edit self, shift_number: Int, number: Int) -> Outcome {
-  shift = Shift.of(shift_number) else fail Impossible.no_such_shift
-  edit station = @stations.get(number) else fail Impossible.no_such_press
-  edit press = station.press else return :closing(:not_running)
-  closing = press.close(shift)
-  if closing is :moved(_) { @last_closed = max(@last_closed, shift) }
-  :closing(closing)
-}
-
-fn Shop.read(self, shift_number: Int, number: Int) -> Outcome {
-  shift = Shift.of(shift_number) else fail Impossible.no_such_shift
-  if not @stations.has(number) { fail Impossible.no_such_press }
-  :reading(@reading_at(number, shift))
 }
