@@ -11,12 +11,14 @@ spec fn Shop.is_complete(self, counts: Tally, owner: Int) -> Bool {
   }
 }
 
+// Whether a listener is on, and knows of all of one press's work.
 spec fn Shop.has_heard(self, listener: Int, owner: Int) -> Bool {
   @stations.get(listener) is some(station)
     and station.press is some(press)
     and @is_complete(press.tally, owner)
 }
 
+// Whether a press's storage has all of its work, so that a crash could lose none.
 spec fn Shop.has_stored(self, number: Int) -> Bool {
   @stations.get(number) is some(station) and @is_complete(station.stored.tally, number)
 }
@@ -26,8 +28,10 @@ spec fn Shop.is_idle(self, number: Int) -> Bool {
   @is_running(number) and @stations[number].press?.saving is none
 }
 
-// Whether the shop has the same presses and work as it had earlier, and has forgotten nothing.
-spec fn Shop.follows(self, earlier: Shop) -> Bool {
+// Whether the shop has the same presses, garments and losses as it had earlier, and no press has
+// forgotten any work, shift or save that it knew of. Only a garment, an undo or a crash breaks
+// this.
+spec fn Shop.has_only_learned_since(self, earlier: Shop) -> Bool {
   identical(@pressed, earlier.pressed)
     and identical(@lost, earlier.lost)
     and @keeps_shifts(earlier)
@@ -44,10 +48,12 @@ spec fn Shop.follows(self, earlier: Shop) -> Bool {
 
 // Switches every press on, and gets one fresh report from each to all the others.
 pub fn Shop.exchange_reports(edit self) {
-  // Whatever state the shop was in, every press ends up to date, and shows the right total.
+  // Whatever state the shop was in, every press ends with its own work stored and the others'
+  // heard, and shows the right total.
   claim succeeds
   claim every number, _ in old @stations {
-    @is_up_to_date(number)
+    @has_stored(number)
+      and @has_heard_all_work(number)
       and @total_at(number) is some(total)
       and total == (old self).right_total()
   }
@@ -68,7 +74,7 @@ pub fn Shop.exchange_reports(edit self) {
   }
 
   for done, sender in numbers {
-    invariant @follows(old self)
+    invariant @has_only_learned_since(old self)
     invariant @is_all_idle()
     invariant every earlier in numbers[..done] {
       @has_stored(earlier) and every listener, _ in @stations { @has_heard(listener, earlier) }
@@ -83,19 +89,18 @@ pub fn Shop.exchange_reports(edit self) {
     @report_to_all(sender)
   }
 
-  prove @has_saved_all_work()
-  prove every number, _ in @stations { @is_up_to_date(number) }
+  prove every number, _ in @stations { @has_stored(number) and @has_heard_all_work(number) }
   prove every number, _ in @stations {
     @total_at(number) is some(total) and total == @right_total()
   } by {
-    up_to_date_press_is_right(self, number)
+    hearing_all_work_gives_right_total(self, number)
   }
 }
 
 fn Shop.get_running(edit self, number: Int) {
   proved require @stations.has(number)
 
-  claim succeeds and @is_idle(number) and @follows(old self)
+  claim succeeds and @is_idle(number) and @has_only_learned_since(old self)
   claim every other: Int {
     if (old self).is_idle(other) { @is_idle(other) }
   }
@@ -111,7 +116,7 @@ spec fn Shop.is_all_idle(self) -> Bool {
 fn Shop.report_to_all(edit self, sender: Int) {
   proved require @stations.has(sender) and @is_all_idle()
 
-  claim succeeds and @follows(old self) and @is_all_idle() and @has_stored(sender)
+  claim succeeds and @has_only_learned_since(old self) and @is_all_idle() and @has_stored(sender)
   claim every listener, _ in @stations { @has_heard(listener, sender) }
   claim every listener, _ in @stations {
     @knows_of_save(listener, sender, (old self).shift_at(sender))
@@ -121,7 +126,7 @@ fn Shop.report_to_all(edit self, sender: Int) {
   report = @send_report(sender)
   numbers = @stations.keys()
   for done, receiver in numbers {
-    invariant @follows(old self) and @is_all_idle()
+    invariant @has_only_learned_since(old self) and @is_all_idle()
     invariant @carries(report, sender) and @has_stored(sender) and @has_heard(sender, sender)
     invariant every earlier in numbers[..done] { @has_heard(earlier, sender) }
     invariant tells_of_save(@reports[report], sender, shift)
@@ -141,7 +146,7 @@ fn Shop.send_report(edit self, sender: Int) -> Int {
   proved require @stations.has(sender) and @is_all_idle()
 
   claim succeeds and @carries(result, sender)
-  claim @follows(old self) and @is_all_idle()
+  claim @has_only_learned_since(old self) and @is_all_idle()
   claim @has_stored(sender) and @has_heard(sender, sender)
   claim succeeds and tells_of_save(@reports[result], sender, (old self).shift_at(sender))
   claim @knows_of_save(sender, sender, (old self).shift_at(sender))
@@ -155,7 +160,7 @@ fn Shop.send_report(edit self, sender: Int) -> Int {
 fn Shop.hand_over(edit self, report: Int, sender: Int, receiver: Int) {
   proved require @carries(report, sender) and @stations.has(receiver) and @is_all_idle()
 
-  claim succeeds and @follows(old self) and @is_all_idle()
+  claim succeeds and @has_only_learned_since(old self) and @is_all_idle()
   claim @carries(report, sender) and @has_heard(receiver, sender)
   claim identical(@reports[report], (old @reports)[report])
   claim @knows_of_save(
@@ -215,12 +220,12 @@ pub fn Shop.run_lull(edit self, events: [Event]) -> List<Entry> {
   }
 
   // A fresh report tells both its sender and its receivers of a save in the sender's shift.
-  claim @follows(old self) and @passes_on_shifts(result, old self)
+  claim @has_only_learned_since(old self) and @passes_on_shifts(result, old self)
 
   start = self
   var history = List<Entry>()
   for event in events {
-    invariant @follows(old self) and @bears_out(history)
+    invariant @has_only_learned_since(old self) and @bears_out(history)
 
     @apply_in_lull(event, edit history, start)
   }
@@ -233,7 +238,7 @@ pub fn Shop.run_lull(edit self, events: [Event]) -> List<Entry> {
       @total_at(number) is some(total) and total == @right_total()
     }
   } by {
-    informed_press_is_right(self, number)
+    hearing_all_work_gives_right_total(self, number)
   }
 
   history
@@ -265,7 +270,7 @@ fn Shop.apply_in_lull(edit self, event: Event, edit history: List<Entry>, start:
   proved require @bears_out(history) and event is not :garment(_) | :undo(_) | :crash(_, _)
   proved require @keeps_shifts(start) and @passes_on_shifts(history, start)
 
-  claim @bears_out(history) and @follows(old self)
+  claim @bears_out(history) and @has_only_learned_since(old self)
   claim @passes_on_shifts(history, start)
   claim history.map(entry => entry.event) == (old history).map(entry => entry.event) + [event]
 
@@ -302,9 +307,23 @@ proof fn last_entry_adds(before: [Entry], after: [Entry]) {
   }
 }
 
-proof fn informed_press_is_right(shop: Shop, number: Int) {
-  claim if shop.stations.get(number)?.press is not none
-      and (every owner, _ in shop.stations { owner == number or shop.has_heard(number, owner) }) {
+// Whether a press is on, and has heard all of the others' work.
+spec fn Shop.has_heard_all_work(self, number: Int) -> Bool {
+  @stations.get(number)?.press is not none
+    and (every owner, _ in @stations { owner == number or @has_heard(number, owner) })
+}
+
+// Whether a press is on, and has heard as much of each press's work as that press has stored.
+spec fn Shop.has_heard_stored_work(self, number: Int) -> Bool {
+  @stations.get(number)?.press is some(press)
+    and (every counter: Counter {
+      press.tally.count(counter) >= saved_count(counter, @stations)
+    })
+}
+
+// A press that has heard all of the work shows the garments pressed, less those lost.
+proof fn hearing_all_work_gives_right_total(shop: Shop, number: Int) {
+  claim if shop.has_heard_all_work(number) {
     shop.total_at(number) is some(total) and total == shop.right_total()
   }
 
@@ -313,19 +332,11 @@ proof fn informed_press_is_right(shop: Shop, number: Int) {
   }
 }
 
-// Whether a press has saved all of its own work, and has heard what each press has saved of theirs.
-pub spec fn Shop.is_up_to_date(self, number: Int) -> Bool {
-  @stations.get(number) is some(station)
-    and station.press is some(press)
-    and press.tally.agrees_on(press.boot, station.stored.tally)
-    and (every counter: Counter {
-      press.tally.count(counter) >= saved_count(counter, @stations)
-    })
-}
-
-// Whatever went wrong before, presses that have heard everyone's latest report show one total.
-pub proof fn up_to_date_presses_agree(shop: Shop, first: Int, second: Int) {
-  require shop.is_up_to_date(first) and shop.is_up_to_date(second)
+// Hearing just the stored work is enough for presses to agree, if they have stored their own. Their
+// total then falls short of the right one by whatever the others have yet to store.
+pub proof fn hearing_stored_work_gives_one_total(shop: Shop, first: Int, second: Int) {
+  require shop.has_stored(first) and shop.has_heard_stored_work(first)
+  require shop.has_stored(second) and shop.has_heard_stored_work(second)
 
   claim shop.total_at(first) == shop.total_at(second)
 
@@ -335,20 +346,10 @@ pub proof fn up_to_date_presses_agree(shop: Shop, first: Int, second: Int) {
   }
 }
 
-// Whether no press has a garment that its crash could lose.
-pub spec fn Shop.has_saved_all_work(self) -> Bool {
-  every _, station in @stations {
-    if station.press is some(press) { press.tally.agrees_on(press.boot, station.stored.tally) }
-  }
-}
+// Once every press has stored its work, there's no more to hear, and so that total is the right
+// one.
+pub proof fn stored_work_is_then_all_work(shop: Shop, number: Int) {
+  require every owner, _ in shop.stations { shop.has_stored(owner) }
 
-// What they agree on: once all work is saved, it's the garments pressed, less those lost.
-pub proof fn up_to_date_press_is_right(shop: Shop, number: Int) {
-  require shop.is_up_to_date(number) and shop.has_saved_all_work()
-
-  claim shop.total_at(number) is some(total) and total == shop.right_total()
-
-  if shop.stations[number].press is some(press) {
-    tally.parts_add_up(shop.pressed, press.tally, shop.lost)
-  }
+  claim shop.has_heard_stored_work(number) == shop.has_heard_all_work(number)
 }
