@@ -2,6 +2,7 @@
 // luck of its own. A driver picks each event, so what holds here holds for every order of events.
 part shop/displays, shop/events, shop/invariant
 part proofs/agreement, proofs/figures, proofs/finality, proofs/undoing
+part proofs/lulls, proofs/news, proofs/rounds
 
 import ./press { Closing, Figure, Press, Reading, Record, Undoing }
 import ./saved_shifts { SavedShifts }
@@ -132,6 +133,26 @@ pub spec fn Shop.can_happen(self, event: Event) -> Bool {
   }
 }
 
+// Whether every press has saved in a later shift, so that none can come back to this one.
+pub spec fn Shop.has_left(self, shift: Shift) -> Bool {
+  every _, station in @stations { station.stored.shift > shift }
+}
+
+// Whether each shift that every press had left is still left, with the same garments.
+pub spec fn Shop.keeps_finished_shifts(self, earlier: Shop) -> Bool {
+  @stations.keys() == earlier.stations.keys()
+    and (every shift: Shift {
+      if earlier.has_left(shift) { @has_left(shift) }
+    })
+    and (every counter: Counter {
+      if earlier.has_left(counter.shift) {
+        @pressed.count(counter) == earlier.pressed.count(counter)
+          and @lost.count(counter) == earlier.lost.count(counter)
+      }
+    })
+}
+
+// The one way to change a shop. Every driver, simulated or scripted, goes through this.
 pub fn Shop.apply(edit self, event: Event) -> Outcome {
   claim never panics except [overflow]
 

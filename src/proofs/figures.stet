@@ -16,11 +16,6 @@ pub spec fn Shop.is_right(self, figure: Figure, shift: Shift) -> Bool {
     })
 }
 
-// Whether every press has saved in a later shift, so that none can come back to this one.
-pub spec fn Shop.has_left(self, shift: Shift) -> Bool {
-  every _, station in @stations { station.stored.shift > shift }
-}
-
 // Every garment counts in just one shift, so the shifts that a press has begun add up to its total.
 pub proof fn shifts_add_up_to_the_total(shop: Shop, number: Int) {
   claim if shop.stations.get(number)?.press is some(press) {
@@ -119,20 +114,6 @@ pub fn Shop.run_events(edit self, events: [Event]) {
 
     _ = @apply(event) catch _ { continue }
   }
-}
-
-// Whether each shift that every press had left is still left, with the same garments.
-pub spec fn Shop.keeps_finished_shifts(self, earlier: Shop) -> Bool {
-  @stations.keys() == earlier.stations.keys()
-    and (every shift: Shift {
-      if earlier.has_left(shift) { @has_left(shift) }
-    })
-    and (every counter: Counter {
-      if earlier.has_left(counter.shift) {
-        @pressed.count(counter) == earlier.pressed.count(counter)
-          and @lost.count(counter) == earlier.lost.count(counter)
-      }
-    })
 }
 
 // Whether each press's storage is in the same shift or a later one, with no change to that press's
