@@ -30,6 +30,64 @@ pub fn Tally.new() -> Tally {
 // A counter that nobody has mentioned has no garments to its name.
 pub fn Tally.count(self, counter: Counter) -> Count { @counts.get(counter) else 0 }
 
+// Whether this tally knows of all the work that the other does.
+pub spec fn Tally.covers(self, other: Tally) -> Bool {
+  every counter: Counter { other.count(counter) <= @count(counter) }
+}
+
+// Keeps the higher count for each counter, and returns how many garments were news. Epochs are
+// never compared with each other, since a press's earlier boot may still have work to be credited.
+pub fn Tally.merge(edit self, report: Tally) -> Int {
+  claim every counter: Counter {
+    @count(counter) == max((old self).count(counter), report.count(counter))
+  }
+
+  claim result >= 0 and @exact_total() == (old self).exact_total() + result
+
+  // A repeated or stale report adds nothing.
+  claim if (old self).covers(report) { result == 0 }
+
+  // A report usually lists its counters in the same order as this tally. So `position` is a guess
+  // at where this tally keeps the next counter: just after the last one that was found. A right
+  // guess saves a hash lookup. After a miss, the guessing goes on from wherever the lookup led.
+  var added = 0, position = 0, misses = 0
+  for counter, count in report.counts {
+    if position == @counts.size or @counts.key_at(position) != counter {
+      position = @counts.position_or_insert(counter, 0)
+      misses += 1
+    }
+
+    edit known = @counts.value_at(position)
+    if count > known {
+      added = added.checked_add(count - known) else overflow()
+      known = count
+    }
+
+    position += 1
+  }
+
+  // Sorting visits every counter, so it waits until a merge has had to hash a fair part of them.
+  if misses > @counts.size / 8 { @sort() }
+  added
+}
+
+// Presses learn of counters in different orders, which slows a merge. Sorting brings them into line
+// with each other, and with the reports that are still in the network, however old.
+fn Tally.sort(edit self) {
+  claim every counter: Counter { @count(counter) == (old self).count(counter) }
+  claim @exact_total() == (old self).exact_total()
+
+  var counters = @counts.keys()
+  if counters.is_sorted() { return }
+  counters.sort()
+
+  var sorted = Tally.new()
+  for counter in counters { sorted.counts[counter] = @count(counter) }
+  proof covering_total_is_no_less(self, sorted)
+  proof covering_total_is_no_less(sorted, self)
+  self = sorted
+}
+
 pub fn Tally.total(self) -> Int {
   claim result == @exact_total()
 
@@ -90,11 +148,6 @@ pub spec fn Tally.agrees_on(self, boot: Boot, other: Tally) -> Bool {
   }
 }
 
-// Whether this tally knows of all the work that the other does.
-pub spec fn Tally.covers(self, other: Tally) -> Bool {
-  every counter: Counter { other.count(counter) <= @count(counter) }
-}
-
 pub fn Tally.add_garments(edit self, counter: Counter, garments: Count) {
   claim @count(counter) == (old self).count(counter) + garments
   claim every other: Counter { other == counter or @count(other) == (old self).count(other) }
@@ -133,55 +186,4 @@ pub fn Tally.add_unsaved(edit self, boot: Boot, known: Tally, saved: Tally) -> I
   }
 
   added
-}
-
-// Keeps the higher count for each counter, and returns how many garments were news. Epochs are
-// never compared with each other, since a press's earlier boot may still have work to be credited.
-pub fn Tally.merge(edit self, report: Tally) -> Int {
-  claim every counter: Counter {
-    @count(counter) == max((old self).count(counter), report.count(counter))
-  }
-
-  claim result >= 0 and @exact_total() == (old self).exact_total() + result
-
-  // A repeated or stale report adds nothing.
-  claim if (old self).covers(report) { result == 0 }
-
-  // Most counters need no hashing, since they come straight after the one before, here as well.
-  var added = 0, position = 0, misses = 0
-  for counter, count in report.counts {
-    if position == @counts.size or @counts.key_at(position) != counter {
-      position = @counts.position_or_insert(counter, 0)
-      misses += 1
-    }
-
-    edit known = @counts.value_at(position)
-    if count > known {
-      added = added.checked_add(count - known) else overflow()
-      known = count
-    }
-
-    position += 1
-  }
-
-  // Sorting visits every counter, so it waits until a merge has had to hash a fair part of them.
-  if misses > @counts.size / 8 { @sort() }
-  added
-}
-
-// Presses learn of counters in different orders, which slows a merge. Sorting brings them into line
-// with each other, and with the reports that are still in the network, however old.
-fn Tally.sort(edit self) {
-  claim every counter: Counter { @count(counter) == (old self).count(counter) }
-  claim @exact_total() == (old self).exact_total()
-
-  var counters = @counts.keys()
-  if counters.is_sorted() { return }
-  counters.sort()
-
-  var sorted = Tally.new()
-  for counter in counters { sorted.counts[counter] = @count(counter) }
-  proof covering_total_is_no_less(self, sorted)
-  proof covering_total_is_no_less(sorted, self)
-  self = sorted
 }
