@@ -1,3 +1,4 @@
+// The command's options and exit codes, and the helpers that the tests in commands/ share.
 import server/scenarios { CommandResult, run_command }
 
 // Runs a scene on a simulated machine that has this program as its command.
@@ -18,60 +19,57 @@ pub fn check_play(presses: Int, expected: Str) {
   })
 }
 
-// Stands in for a bug, by ending a shift in which no report has got through.
-fn end_shift_early() -> u8 {
-  var run = Simulation.new(Plan { loss: 100 })
-  while run.shop.pressed.total() < 10 { _ = run.step() }
+// Stands in for a bug, by stopping a run too soon and printing how it ends.
+fn end_early(plan: Plan, should_stop: fn(Shop) -> Bool) -> u8 {
+  var run = Simulation.new(plan)
+  while not should_stop(run.shop) { _ = run.step() else panic("the run ended by itself") }
   print_ending(run)
+}
+
+// Expects such a run to exit with 1 and this complaint, after printing this verdict on its totals.
+fn check_early_end(
+  plan: Plan,
+  should_stop: concurrent fn(Shop) -> Bool,
+  verdict: Str,
+  complaint: Str,
+) {
+  scenarios.run(() => end_early(plan, should_stop), autostart: false, () => {
+    run = run_command("")
+    expect run.exit_code == 1 and run.stderr == "presses: {complaint}\n"
+    expect run.stdout.ends_with("\n{verdict}\n")
+  })
 }
 
 test "a simulation that ends on a wrong total exits with 1" with scenarios {
-  scenarios.run(end_shift_early, autostart: false, () => {
-    run = run_command("")
-    expect run.exit_code == 1 and run.stderr == "presses: every press should show 10\n"
-    expect run.stdout.ends_with("\nNot every press shows the same total.\n")
-  })
+  check_early_end(
+    Plan { loss: 100 },
+    shop => shop.pressed.total() >= 10,
+    verdict: "Not every press shows the same total.",
+    complaint: "every press should show 10",
+  )
 }
 
 // With this seed the presses soon agree by chance, when each shows only its own two garments.
-fn end_shift_on_a_tie() -> u8 {
-  var run = Simulation.new(Plan { presses: 2, seed: 2, crashes: 0, loss: 100 })
-  while summary.agreed_total(run.shop) != 2 { _ = run.step() else panic("there was no tie") }
-  print_ending(run)
-}
-
 test "a simulation whose presses agree on a wrong total exits with 1" with scenarios {
-  scenarios.run(end_shift_on_a_tie, autostart: false, () => {
-    run = run_command("")
-    expect run.exit_code == 1 and run.stderr == "presses: every press should show 4\n"
-  })
+  check_early_end(
+    Plan { presses: 2, seed: 2, crashes: 0, loss: 100 },
+    shop => summary.agreed_total(shop) == 2,
+    verdict: "Every press shows 2.",
+    complaint: "every press should show 4",
+  )
 }
 
 // A lone press always shows the right total. This stops when shift 1 is final, and shift 2 isn't.
-fn end_run_early(last_closed: Int) -> u8 {
-  var run = Simulation.new(Plan { presses: 1, shift: 1m, shifts: 2, crashes: 0 })
-  while not run.shop.is_final_everywhere(1) or run.shop.last_closed < last_closed { _ = run.step() }
-  print_ending(run)
+test "a simulation that ends with a shift still open, or closed but not final, exits with 1"
+    with scenarios {
+  (last_closed, total) = each((1, 4), (2, 7))
+  check_early_end(
+    Plan { presses: 1, shift: 1m, shifts: 2, crashes: 0 },
+    shop => shop.is_final_everywhere(1) and shop.last_closed >= last_closed,
+    verdict: "Every press shows {total}.",
+    complaint: "not every press shows the right final figure for shift 2",
+  )
 }
-
-fn end_before_the_last_close() -> u8 { end_run_early(last_closed: 1) }
-fn end_at_the_last_close() -> u8 { end_run_early(last_closed: 2) }
-
-fn check_second_shift_is_wrong() {
-  run = run_command("")
-  expect run.exit_code == 1
-  expect run.stderr == "presses: not every press shows the right final figure for shift 2\n"
-}
-
-test "a simulation that ends with a shift still open exits with 1" with scenarios {
-  scenarios.run(end_before_the_last_close, autostart: false, () => check_second_shift_is_wrong())
-}
-
-test "a simulation that ends with a figure that isn't final exits with 1" with scenarios {
-  scenarios.run(end_at_the_last_close, autostart: false, () => check_second_shift_is_wrong())
-}
-
-expect clock_time(25h + 2m + 3s + 45ms) == "25:02:03.045"
 
 test "an option that's out of range is refused by name" with scenarios {
   (option, value) = each(
@@ -89,3 +87,5 @@ test "an option that's out of range is refused by name" with scenarios {
     expect run.exit_code == 2 and run.stdout == "" and run.stderr.contains(option)
   })
 }
+
+expect clock_time(25h + 2m + 3s + 45ms) == "25:02:03.045"
