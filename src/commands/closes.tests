@@ -291,6 +291,75 @@ test "a close is safe once its own press has left the list that's waited for" wi
   check_play(2, expected)
 }
 
+test "a press that's cut off counts two later shifts' work into the old one" with scenarios {
+  expected = """
+    boot 1               # saving epoch 1
+    save 1               # running, and sends report 1
+    boot 2               # saving epoch 1
+    save 2               # running, and sends report 2
+    garment 1            # counted
+    garment 2            # counted
+    close 1 at 1         # now in shift 2
+    garment 1            # counted
+    garment 2            # counted
+    close 2 at 1         # now in shift 3
+    garment 2            # counted
+    tick 1               # saving its counts
+    save 1               # sends report 3
+    deliver 3 to 2       # adds 2, and moves to shift 3
+    garment 2            # counted
+    tick 2               # saving its counts
+    save 2               # sends report 4
+    deliver 4 to 1       # adds 4
+    read 1 at 1          # 4 (1 + 3), final
+    read 2 at 1          # 1 (1 + 0), final
+    read 3 at 1          # 1 (0 + 1), open
+
+    press  epoch  pressed  lost  shows
+        1      1        2     0      6
+        2      1        4     0      6
+
+    shift  pressed  lost  final
+        1        4     0      4
+        2        1     0      1
+
+    Garments: 6 pressed, 0 lost in crashes.
+    Every press shows 6.
+    """
+  check_play(2, expected)
+}
+
+test "a crash forgets two closes, and the later shift reads as not begun" with scenarios {
+  expected = """
+    boot 1               # saving epoch 1
+    save 1               # running, and sends report 1
+    close 1 at 1         # now in shift 2
+    close 2 at 1         # now in shift 3
+    crash 1              # loses 0 unsaved
+    boot 1               # saving epoch 2
+    save 1               # running, and sends report 2
+    read 2 at 1          # not begun
+    read 1 at 1          # 0 (0), open
+    close 1 at 1         # now in shift 2
+    garment 1            # counted
+    close 2 at 1         # now in shift 3
+    tick 1               # saving its counts
+    save 1               # sends report 3
+    read 2 at 1          # 1 (1), final
+
+    press  epoch  pressed  lost  shows
+        1      2        1     0      1
+
+    shift  pressed  lost  final
+        1        0     0      0
+        2        1     0      1
+
+    Garments: 1 pressed, 0 lost in crashes.
+    Every press shows 1.
+    """
+  check_play(1, expected)
+}
+
 test "only a close that moved a press gets a row, even if it's since been forgotten"
     with scenarios {
   refused = "boot 1\nclose 1 at 1\nsave 1\nclose 5 at 1\ngarment 1\n"

@@ -1,6 +1,6 @@
 // What `play` prints for boots, crashes and reports, and the scripts that it refuses.
 import server/scenarios { CommandResult, run_command }
-import ../main { refusal, with_command }
+import ../main { check_play, refusal, with_command }
 import ../script
 
 const late_report: [u8] = embed "../../examples/late-report.txt"
@@ -43,6 +43,93 @@ test "the example script" with scenarios {
   with_command(() => {
     scenarios.write_file("script", late_report)
     expect run_command("play script --presses 2") == CommandResult { stdout: "{expected}\n" }
+  })
+}
+
+test "an epoch is picked again until its save lands, and a starting press shows its storage"
+    with scenarios {
+  expected = """
+    boot 1               # saving epoch 1
+    garment 1            # not pressed, since the press isn't running
+    crash 1              # loses 0 unsaved
+    boot 1               # saving epoch 1
+    crash 1 saved        # loses 0 unsaved
+    boot 1               # saving epoch 2
+    tick 1               # already saving
+    save 1               # running, and sends report 1
+    garment 1            # counted
+    tick 1               # saving its counts
+    save 1               # sends report 2
+    crash 1              # loses 0 unsaved
+    boot 1               # saving epoch 3
+    read 1 at 1          # 1 (1), open
+    crash 1              # loses 0 unsaved
+    boot 1               # saving epoch 3
+    save 1               # running, and sends report 3
+    garment 1            # counted
+
+    press  epoch  pressed  lost  shows
+        1      3        2     0      2
+
+    Garments: 2 pressed, 0 lost in crashes.
+    Every press shows 2.
+    """
+  check_play(1, expected)
+}
+
+test "late reports from an earlier boot get credit, and bring back what a crash forgot"
+    with scenarios {
+  expected = """
+    boot 1               # saving epoch 1
+    save 1               # running, and sends report 1
+    boot 2               # saving epoch 1
+    save 2               # running, and sends report 2
+    garment 1            # counted
+    tick 1               # saving its counts
+    save 1               # sends report 3
+    garment 1            # counted
+    garment 1            # counted
+    tick 1               # saving its counts
+    save 1               # sends report 4
+    crash 1              # loses 0 unsaved
+    boot 1               # saving epoch 2
+    save 1               # running, and sends report 5
+    garment 1            # counted
+    deliver 3 to 2       # adds 1
+    deliver 4 to 2       # adds 2
+    deliver 3 to 2       # adds nothing
+    deliver 5 to 2       # adds nothing
+    tick 1               # saving its counts
+    save 1               # sends report 6
+    deliver 6 to 2       # adds 1
+    crash 2              # loses 0 unsaved
+    boot 2               # saving epoch 2
+    save 2               # running, and sends report 7
+    deliver 4 to 2       # adds 3
+    deliver 6 to 2       # adds 1
+
+    press  epoch  pressed  lost  shows
+        1      2        4     0      4
+        2      2        0     0      4
+
+    Garments: 4 pressed, 0 lost in crashes.
+    Every press shows 4.
+    """
+  check_play(2, expected)
+}
+
+test "a script with no events leaves every press off" with scenarios {
+  expected = """
+    press  epoch  pressed  lost  shows
+        1      0        0     0    off
+        2      0        0     0    off
+
+    Garments: 0 pressed, 0 lost in crashes.
+    Not every press shows the same total.
+    """
+  with_command(() => {
+    expect run_command("play --presses 2", input: "\u{feff}# no work today\r\n\r\n")
+      == CommandResult { stdout: "\n{expected}\n" }
   })
 }
 
@@ -108,5 +195,23 @@ test "a script stops at an event that can't happen, and says why" with scenarios
   with_command(() => {
     expect run_command("play", input: "boot 1\nsave 1\n{event}\ngarment 1")
       == CommandResult { ..refusal("line 3: {why}"), stdout }
+  })
+}
+
+test "a report can't be delivered once it has expired" with scenarios {
+  expected = """
+    boot 1               # saving epoch 1
+    save 1               # running, and sends report 1
+    boot 2               # saving epoch 1
+    save 2               # running, and sends report 2
+    deliver 1 to 2       # adds nothing
+    expire 1             # gone from the network
+    """
+  input = "boot 1\nsave 1\nboot 2\nsave 2\ndeliver 1 to 2\nexpire 1\ndeliver 1 to 2\ngarment 1\n"
+  with_command(() => {
+    expect run_command("play --presses 2", input: input) == CommandResult {
+      ..refusal("line 7: that report isn't in the network"),
+      stdout: "{expected}\n",
+    }
   })
 }

@@ -135,6 +135,50 @@ test "a trace gives each event its time and its outcome" with scenarios {
   })
 }
 
+test "a trace goes on after the last close, until every press has heard of every save"
+    with scenarios {
+  expected = """
+    boot 1               # 0:00:00.000 saving epoch 1
+    boot 2               # 0:00:00.000 saving epoch 1
+    save 2               # 0:00:00.323 running, and sends report 1
+    expire 1             # 0:00:00.323 gone from the network
+    save 1               # 0:00:00.348 running, and sends report 2
+    expire 2             # 0:00:00.348 gone from the network
+    garment 2            # 0:00:09.689 counted
+    garment 1            # 0:00:16.027 counted
+    close 1 at 2         # 0:00:20.000 now in shift 2
+    tick 2               # 0:01:00.323 saving its counts
+    tick 1               # 0:01:00.348 saving its counts
+    save 2               # 0:01:00.436 sends report 3
+    save 1               # 0:01:00.709 sends report 4
+    deliver 3 to 1       # 0:01:03.192 adds 1, and moves to shift 2
+    expire 3             # 0:01:03.192 gone from the network
+    deliver 4 to 2       # 0:01:03.329 adds 1
+    expire 4             # 0:01:03.329 gone from the network
+    tick 2               # 0:02:00.323 saving its counts
+    tick 1               # 0:02:00.348 saving its counts
+    save 1               # 0:02:00.454 sends report 5
+    deliver 5 to 2       # 0:02:00.633 adds nothing
+    expire 5             # 0:02:00.633 gone from the network
+    save 2               # 0:02:00.795 sends report 6
+    deliver 6 to 1       # 0:02:05.603 adds nothing
+    expire 6             # 0:02:05.603 gone from the network
+    tick 2               # 0:03:00.323 saving its counts
+    tick 1               # 0:03:00.348 saving its counts
+    save 1               # 0:03:00.691 sends report 7
+    save 2               # 0:03:00.786 sends report 8
+    deliver 7 to 2       # 0:03:02.335 adds nothing
+    expire 7             # 0:03:02.335 gone from the network
+    deliver 8 to 1       # 0:03:03.840 adds nothing
+    expire 8             # 0:03:03.840 gone from the network
+    """
+  work = "--presses 2 --seed 3 --shift 20s --shifts 1 --crashes 0"
+  reports = "--report-every 1m --max-delay 5s --loss 100 --repeat 0"
+  with_command(() => {
+    expect run_command("trace {work} {reports}") == CommandResult { stdout: "{expected}\n" }
+  })
+}
+
 test "playing a shift's trace ends as the shift does" with scenarios {
   options = "--seed {each(1..=3)} --shift 5m --crashes 30{each("", " --shifts 3")}"
   with_command(() => {

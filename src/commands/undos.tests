@@ -202,3 +202,35 @@ test "a garment that couldn't be taken back may still be lost with its save" wit
     """
   check_play(1, expected)
 }
+
+test "a garment that's counted during a save can be taken back after another tick" with scenarios {
+  expected = """
+    boot 1               # saving epoch 1
+    save 1               # running, and sends report 1
+    garment 1            # counted
+    tick 1               # saving its counts
+    undo 1               # nothing to take back
+    garment 1            # counted
+    garment 1            # counted
+    tick 1               # already saving
+    undo 1               # taken back
+    crash 1 saved        # loses 1 unsaved
+    boot 1               # saving epoch 2
+    save 1               # running, and sends report 2
+    undo 1               # nothing to take back
+    close 1 at 1         # now in shift 2
+    tick 1               # saving its counts
+    save 1               # sends report 3
+    read 1 at 1          # 1 (1), final
+
+    press  epoch  pressed  lost  shows
+        1      2        2     1      1
+
+    shift  pressed  lost  final
+        1        2     1      1
+
+    Garments: 2 pressed, 1 lost in crashes.
+    Every press shows 1.
+    """
+  check_play(1, expected)
+}
