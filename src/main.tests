@@ -64,7 +64,7 @@ test "a simulation that ends with a shift still open, or closed but not final, e
     with scenarios {
   (last_closed, total) = each((1, 4), (2, 7))
   check_early_end(
-    Plan { presses: 1, shift: 1m, shifts: 2, crashes: 0 },
+    Plan { presses: 1, shift_length: 1m, shifts: 2, crashes: 0 },
     shop => shop.is_final_everywhere(1) and shop.last_closed >= last_closed,
     verdict: "Every press shows {total}.",
     complaint: "not every press shows the right final figure for shift 2",

@@ -23,7 +23,7 @@ pub type CrashRate = Int where it >= 0, "can't be negative"
 pub data Plan {
   presses: PressCount = 3,     // how many presses the shop has
   seed: u64 = 1,               // the same seed gives the same run
-  shift: Period = 8h,          // how long the presses work in a shift
+  shift_length: Period = 8h,   // how long the presses work in a shift
   shifts: ShiftCount? = none,  // work N shifts and close each (default: one, left open)
   report_every: Period = 30s,  // how often a press saves its counts and reports them
   crashes: CrashRate = 2,      // about how often a running press crashes in an hour
@@ -32,9 +32,9 @@ pub data Plan {
   max_delay: Delay = 2m,       // the longest that a message takes
 }
 
-Plan is cli.Cli
+Plan is cli.Cli { shift_length as "--shift" }
 
-fn Plan.end_of_work(self) -> Duration { @shift * (@shifts else 1) }
+fn Plan.end_of_work(self) -> Duration { @shift_length * (@shifts else 1) }
 
 // An event that has happened, and when, counted from the start of the first shift.
 pub data Step { at: Duration, event: Event, outcome: Outcome }
@@ -67,7 +67,7 @@ pub fn Simulation.new(plan: Plan) -> Simulation {
     shop: Shop.new(plan.presses),
     network: Network.new(faults, random.stream(plan.seed, 1)),
     plan,
-    supervisor: Supervisor.new(plan.shifts else 0, plan.shift, random.stream(plan.seed, 2)),
+    supervisor: Supervisor.new(plan.shifts else 0, plan.shift_length, random.stream(plan.seed, 2)),
     rng: random.stream(plan.seed, 0),
   }
 

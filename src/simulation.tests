@@ -7,7 +7,7 @@ data Shift { simulation: Simulation, steps: List<Step> }
 
 // When work, crashes and loss should stop.
 fn last_shift_end(plan: Plan) -> Duration {
-  if plan.shifts is some(shifts) { plan.shift * shifts } else { plan.shift }
+  if plan.shifts is some(shifts) { plan.shift_length * shifts } else { plan.shift_length }
 }
 
 // Runs a shift, and checks the shop's rules against what its events add up to.
@@ -214,7 +214,7 @@ test "the rules hold through any shift" (
   delay_seconds: u8,
 ) {
   max_delay = Int(delay_seconds) * 1s
-  _ = check_shift(Plan { presses, seed, shift: 10m, crashes, loss, repeat, max_delay })
+  _ = check_shift(Plan { presses, seed, shift_length: 10m, crashes, loss, repeat, max_delay })
 }
 
 // Intervals run from less than a save's time to more than the longest downtime.
@@ -224,14 +224,14 @@ test "the rules hold at any report interval, wherever the shift ends" (
   shift_seconds: u8,
   interval: u8,
 ) {
-  shift = 1us + Int(shift_seconds) * 1s
+  shift_length = 1us + Int(shift_seconds) * 1s
   report_every = (1 + Int(interval)) * 300ms
-  _ = check_shift(Plan { seed, shift, report_every, crashes, loss: 100, max_delay: 0s })
+  _ = check_shift(Plan { seed, shift_length, report_every, crashes, loss: 100, max_delay: 0s })
 }
 
 test "the rules hold at the extremes" {
   _ = check_shift(Plan {
-    shift: each(1us, 2m),
+    shift_length: each(1us, 2m),
     report_every: each(200ms, 1000h),
     crashes: each(0, 60, Int.max_value()),
     loss: each(0, 100),
@@ -248,7 +248,7 @@ test "an ordinary shift has every kind of fault" {
 }
 
 test "the network's faults never change the final total" (seed: u64) {
-  plan = Plan { seed, shift: 5m, crashes: 30 }
+  plan = Plan { seed, shift_length: 5m, crashes: 30 }
   perfect = check_shift(Plan { ..plan, loss: 0, repeat: 0, max_delay: 0s })
   dead = check_shift(Plan { ..plan, loss: 100, repeat: 100 })
   expect perfect.simulation.shop.total_at(1) == dead.simulation.shop.total_at(1)
@@ -271,7 +271,7 @@ test "a shift's messages are lost, repeated and delayed as much as its plan says
 }
 
 test "messages are still delayed after the shift" {
-  messages = check_shift(Plan { shift: 1us, max_delay: 1h }).messages()
+  messages = check_shift(Plan { shift_length: 1us, max_delay: 1h }).messages()
   expect messages.any(message => message.delays.any(delay => delay > 30m))
 }
 
@@ -310,7 +310,7 @@ test "an ordinary shift has every awkward kind of delivery" {
 
 test "a crash may land a save or lose it, both during startup and after" {
   // Even with reports this frequent, only one or two of a shift's crashes hit a save of new work.
-  plan = Plan { presses: 1, shift: 2h, report_every: 500ms, crashes: 200 }
+  plan = Plan { presses: 1, shift_length: 2h, report_every: 500ms, crashes: 200 }
   var crashes = List<Crash>()
   for seed in 1..=12 {
     crashes.append(check_shift(Plan { ..plan, seed: u64(seed) }).crashes())
@@ -323,7 +323,7 @@ test "a crash may land a save or lose it, both during startup and after" {
 
 test "presses crash about as often as the plan says, and one boot in four crashes during startup" {
   rate = each(120, 240)
-  shift = check_shift(Plan { presses: 1, shift: 24h, report_every: 1h, crashes: rate })
+  shift = check_shift(Plan { presses: 1, shift_length: 24h, report_every: 1h, crashes: rate })
   var boots = 0, running_since: Duration? = none, running_time = 0s
   for step in shift.steps {
     match step.outcome {
@@ -348,7 +348,7 @@ fn crashes_in_place_of_1000(plan: Plan) -> Int {
   while running_time < 1000h / plan.crashes {
     seed += 1
     var simulation = Simulation.new(Plan { ..plan, seed }), running_since = Map<Int, Duration>()
-    while simulation.step() is some(step) and step.at < plan.shift {
+    while simulation.step() is some(step) and step.at < plan.shift_length {
       match (step.event, step.outcome) {
         (:save(press), :reported(_, true)) => running_since[press] = step.at
         (:crash(press, _), _) => if running_since.swap_remove(press) is some(since) {
@@ -359,38 +359,40 @@ fn crashes_in_place_of_1000(plan: Plan) -> Int {
       }
     }
 
-    for _, since in running_since { running_time += plan.shift - since }
+    for _, since in running_since { running_time += plan.shift_length - since }
   }
 
   crashes
 }
 
 test "a five-minute shift has its share of crashes" {
-  expect 900 <= crashes_in_place_of_1000(Plan { shift: 5m }) <= 1100
+  expect 900 <= crashes_in_place_of_1000(Plan { shift_length: 5m }) <= 1100
 }
 
 test "a running press crashes as often as the plan says, however long the shift is" {
   crashes = each(4, 30, 240)
-  shift = 1h / crashes * each(25, 100, 400) / 100  // As a percentage of the time between crashes.
-  expect 900 <= crashes_in_place_of_1000(Plan { presses: 1, shift, crashes }) <= 1100
+  percent = each(25, 100, 400)  // Of the time between crashes.
+  shift_length = 1h / crashes * percent / 100
+  expect 900 <= crashes_in_place_of_1000(Plan { presses: 1, shift_length, crashes }) <= 1100
 }
 
 test "a lone press settles when it comes back on, or at once if it never went off" {
-  expect check_shift(Plan { presses: 1, shift: 1m, crashes: 0 }).simulation.settling_time() == 0s
+  expect check_shift(Plan { presses: 1, shift_length: 1m, crashes: 0 }).simulation.settling_time()
+    == 0s
 
   // It crashes as it boots, and stays off for longer than the shift.
-  plan = Plan { presses: 1, shift: 1s, crashes: Int.max_value() }
+  plan = Plan { presses: 1, shift_length: 1s, crashes: Int.max_value() }
   expect check_shift(plan).simulation.settling_time() >= 4s
 }
 
 test "events still happen, and the presses agree, once simulated time has run out" {
   forever = Duration.from_ms(Int.max_value())
   (report_every, max_delay) = each((forever, 0s), (30s, forever), (forever, forever))
-  _ = check_shift(Plan { shift: 2m, report_every, max_delay, crashes: 30, repeat: 100 })
+  _ = check_shift(Plan { shift_length: 2m, report_every, max_delay, crashes: 30, repeat: 100 })
 }
 
 test "the seed decides both the work and the network's luck" {
-  shifts = [u64(1), 1, 2].map(seed => check_shift(Plan { seed, shift: 1m, crashes: 0 }))
+  shifts = [u64(1), 1, 2].map(seed => check_shift(Plan { seed, shift_length: 1m, crashes: 0 }))
   expect shifts[0].steps == shifts[1].steps
 
   first_garments =
@@ -410,7 +412,7 @@ fn check_shifts(plan: Plan) -> List<Outcome> {
   for step in steps {
     // Time only passes with a shift overdue if no running press could close it.
     overdue = replay.latest_shift()
-    if step.at > now and overdue <= shifts and step.at > plan.shift * overdue {
+    if step.at > now and overdue <= shifts and step.at > plan.shift_length * overdue {
       expect not replay.stations.any(
         (number, station) => replay.is_running(number) and station.shift() == overdue
       )
@@ -418,7 +420,7 @@ fn check_shifts(plan: Plan) -> List<Outcome> {
 
     now = step.at
     if step.event is :close(shift, press) {
-      expect shift == overdue and shift <= shifts and now >= plan.shift * shift
+      expect shift == overdue and shift <= shifts and now >= plan.shift_length * shift
       expect replay.is_running(press)
     }
 
@@ -443,7 +445,14 @@ fn check_shifts(plan: Plan) -> List<Outcome> {
   }
 
   // README.md's limit: two rounds of reports, after the time for a crashed press to come back.
-  comeback = if plan.crashes > 0 { 61s } else if plan.shift * shifts < 500ms { 500ms } else { 0s }
+  comeback = if plan.crashes > 0 {
+    61s
+  } else if plan.shift_length * shifts < 500ms {
+    500ms
+  } else {
+    0s
+  }
+
   round = plan.report_every + 1s + plan.max_delay
   expect all_final_at is some(at) and at <= last_shift_end(plan) + comeback + round * 2
   expect summary.first_wrong_shift(replay, shifts) is none
@@ -462,22 +471,22 @@ test "every shift is closed on time, and ends final and right at every press" (
   loss: Percent,
   delay_seconds: u8,
 ) {
-  shift = 1us + Int(shift_seconds) * 1s
+  shift_length = 1us + Int(shift_seconds) * 1s
   max_delay = Int(delay_seconds) * 1s
-  _ = check_shifts(Plan { presses, seed, shift, shifts, crashes, loss, max_delay })
+  _ = check_shifts(Plan { presses, seed, shift_length, shifts, crashes, loss, max_delay })
 }
 
 test "shifts become final at the extremes" {
   (report_every, max_delay) =
     each((200ms, 0s), (200ms, 1m), (30s, 10h), (1000h, 0s), (1000h, 1000h))
-  (shift, crashes, loss) = (each(1us, 1m), each(0, 60, Int.max_value()), each(0, 100))
-  _ = check_shifts(Plan { shift, shifts: 3, report_every, max_delay, crashes, loss })
+  (shift_length, crashes, loss) = (each(1us, 1m), each(0, 60, Int.max_value()), each(0, 100))
+  _ = check_shifts(Plan { shift_length, shifts: 3, report_every, max_delay, crashes, loss })
 }
 
 test "shifts become final once simulated time has run out" {
   forever = Duration.from_ms(Int.max_value())
   _ = check_shifts(Plan {
-    shift: 1m,
+    shift_length: 1m,
     shifts: 2,
     report_every: forever,
     max_delay: each(0s, forever),
@@ -486,14 +495,14 @@ test "shifts become final once simulated time has run out" {
 }
 
 test "the supervisor retries closes that are refused, and those that are forgotten" {
-  closes = check_shifts(Plan { shift: 1m, shifts: 30, crashes: 60 })
+  closes = check_shifts(Plan { shift_length: 1m, shifts: 30, crashes: 60 })
   expect closes.any(outcome => outcome is :closing(:behind(_)))
   expect closes.count(outcome => outcome is :closing(:moved(_))) > 30
 }
 
 test "closing shifts doesn't alter the work or the crashes" (seed: u64) {
-  plan = Plan { seed, shift: 6m, crashes: 30 }
-  [whole, split] = [plan, Plan { ..plan, shift: 2m, shifts: 3 }].map(each_plan => {
+  plan = Plan { seed, shift_length: 6m, crashes: 30 }
+  [whole, split] = [plan, Plan { ..plan, shift_length: 2m, shifts: 3 }].map(each_plan => {
     check_shift(each_plan).steps.filter(step => step.event is :garment(_) | :crash(_, _))
   }) else panic("there are two plans")
 

@@ -79,12 +79,12 @@ fn mixed_plans() -> List<Plan> {
   var plans = List<Plan>()
   for (presses, work) in [(6, 16h), (18, 3h), (40, 1h)] {
     for max_delay in [1s, 10m, 1h] {
-      plan = Plan { presses, shift: work, max_delay }
+      plan = Plan { presses, shift_length: work, max_delay }
       plans += [
         plan,
         Plan { ..plan, loss: 90 },
-        Plan { ..plan, shift: work / 3, crashes: 30 },
-        Plan { ..plan, shift: work / 2, shifts: 2 },
+        Plan { ..plan, shift_length: work / 3, crashes: 30 },
+        Plan { ..plan, shift_length: work / 2, shifts: 2 },
       ]
     }
   }
@@ -105,10 +105,10 @@ fn is_fast_enough(plan: Plan, max_ratio: F64) -> Bool {
 
 fn main() -> u8 {
   long_plans = [
-    Plan { presses: 24, shift: 3h, max_delay: 10m },
+    Plan { presses: 24, shift_length: 3h, max_delay: 10m },
     Plan { presses: 12, max_delay: 1h },
-    Plan { presses: 100, shift: 10m },
-    Plan { presses: 20, shift: 4h, max_delay: 8h },
+    Plan { presses: 100, shift_length: 10m },
+    Plan { presses: 20, shift_length: 4h, max_delay: 8h },
   ]
 
   // For these the aim is 1.25 at most, and the rest is for noise. No other may take twice as long.
