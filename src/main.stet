@@ -20,7 +20,7 @@ data Play {
 Command is cli.Cli
 Play is cli.Cli { script as "SCRIPT" }
 
-fn simulate_shift(plan: Plan) -> u8 {
+fn simulate(plan: Plan) -> u8 {
   var run = Simulation.new(plan)
   while run.step() is not none {}
   print_ending(run)
@@ -35,7 +35,7 @@ fn print_ending(run: Simulation) -> u8 {
     }
   }
 
-  // A figure that's final is right, as figures.stet proves.
+  // A figure that's final is right, as proofs/figures.stet proves.
   claim if result == 0 and run.plan.shifts is some(shifts) {
     every index in 0..shifts {
       every number, _ in run.shop.stations { run.shop.is_final_at(number, index + 1) }
@@ -57,7 +57,7 @@ fn print_ending(run: Simulation) -> u8 {
   0
 }
 
-fn trace_shift(plan: Plan) -> u8 {
+fn print_trace(plan: Plan) -> u8 {
   var run = Simulation.new(plan)
   while run.step() is some(step) {
     Console.print(script.line(step.event, "{clock_time(step.at)} {script.describe(step.outcome)}"))
@@ -96,8 +96,8 @@ fn play(options: Play) -> u8 {
 fn main() -> u8 {
   command = cli.read<Command>("presses") catch e { return cli.report(e) }
   match command {
-    :simulate(plan) => simulate_shift(plan)
-    :trace(plan) => trace_shift(plan)
+    :simulate(plan) => simulate(plan)
+    :trace(plan) => print_trace(plan)
     :play(options) => play(options)
   }
 }

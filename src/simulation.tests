@@ -3,15 +3,15 @@ import ./press { Figure }
 import ./summary
 
 // A simulation that has ended, and all that happened in it.
-data Shift { simulation: Simulation, steps: List<Step> }
+data Run { simulation: Simulation, steps: List<Step> }
 
 // When work, crashes and loss should stop.
 fn last_shift_end(plan: Plan) -> Duration {
   if plan.shifts is some(shifts) { plan.shift_length * shifts } else { plan.shift_length }
 }
 
-// Runs a shift, and checks the shop's rules against what its events add up to.
-fn check_shift(plan: Plan) -> Shift {
+// Runs a plan, and checks the shop's rules against what its events add up to.
+fn check_run(plan: Plan) -> Run {
   var simulation = Simulation.new(plan), steps = List<Step>(), pressed = 0, lost = 0
   var garment_times = Map<Int, List<Duration>>()  // For each press's current boot.
   var epochs_run = Set<(Int, Int)>()
@@ -50,11 +50,11 @@ fn check_shift(plan: Plan) -> Shift {
   expect simulation.settling_time() == max(last_change - last_shift_end(plan), 0s)
   expect simulation.settling_time() <= 61s + plan.report_every + plan.max_delay
 
-  shift = Shift { simulation, steps }
-  shift.check_messages(plan)
-  shift.check_schedule(plan)
-  shift.check_crashes()
-  shift
+  run = Run { simulation, steps }
+  run.check_messages(plan)
+  run.check_schedule(plan)
+  run.check_crashes()
+  run
 }
 
 // When a press last did each thing, or none if it hasn't since it crashed.
@@ -70,7 +70,7 @@ fn Step.comes_after(self, earlier: Duration?, shortest: Duration, longest: Durat
 }
 
 // The times are README.md's, and not the simulation's constants.
-fn Shift.check_schedule(self, plan: Plan) {
+fn Run.check_schedule(self, plan: Plan) {
   var presses = List.filled(plan.presses, Timers {})
   expect @steps.map(step => step.at).is_sorted()
   for step in @steps {
@@ -106,11 +106,12 @@ fn Shift.check_schedule(self, plan: Plan) {
     }
   }
 
-  // Every press ends up running, and works until the shift is over.
+  // Every press ends up running, and works until the last shift is over.
   for last in presses {
     expect last.save_began is none and last.garment is some(at) and at + 25s >= last_shift_end(plan)
 
-    // Its last report waits for a press that crashes as the shift ends, and is slowest to restart.
+    // Its last report waits for a press that crashes as the last shift ends, and is slowest to
+    // restart.
     expect last.tick is some(tick) and tick >= last_shift_end(plan) + 60s + 500ms
   }
 }
@@ -118,8 +119,8 @@ fn Shift.check_schedule(self, plan: Plan) {
 // `save_landed` is what storage showed afterward, or none if no save was under way.
 data Crash { during_startup: Bool, save_landed: Bool? }
 
-// Replays the shift, to see each press's storage on both sides of its crashes.
-fn Shift.crashes(self) -> List<Crash> {
+// Replays the run, to see each press's storage on both sides of its crashes.
+fn Run.crashes(self) -> List<Crash> {
   var replay = Shop.new(@simulation.plan.presses), crashes = List<Crash>()
   for step in @steps {
     :crash(number, _) = step.event else {
@@ -145,7 +146,7 @@ fn Shift.crashes(self) -> List<Crash> {
   crashes
 }
 
-fn Shift.check_crashes(self) {
+fn Run.check_crashes(self) {
   crashes = @crashes()
   expect @simulation.crashes == crashes.size
   expect @simulation.startup_crashes == crashes.count(crash => crash.during_startup)
@@ -155,7 +156,7 @@ fn Shift.check_crashes(self) {
 data Message { sent_at: Duration, delays: List<Duration> = [] }
 
 // Works from the events alone, so it shows what happened, and not what the network meant to do.
-fn Shift.messages(self) -> List<Message> {
+fn Run.messages(self) -> List<Message> {
   var messages = Map<(Int, Int), Message>()  // By report and receiver.
   for step in @steps {
     match (step.event, step.outcome) {
@@ -173,7 +174,7 @@ fn Shift.messages(self) -> List<Message> {
   messages.values()
 }
 
-fn Shift.check_messages(self, plan: Plan) {
+fn Run.check_messages(self, plan: Plan) {
   messages = @messages()
   expect @simulation.network.traffic == Traffic {
     sent: messages.size,
@@ -184,7 +185,7 @@ fn Shift.check_messages(self, plan: Plan) {
   for message in messages {
     expect message.delays.all(delay => 0s <= delay <= plan.max_delay)
 
-    // Loss stops just as the shift ends, and repeats don't.
+    // Loss stops just as the last shift ends, and repeats don't.
     loss = if message.sent_at < last_shift_end(plan) { plan.loss } else { 0 }
     match message.delays.size {
       0 => expect loss > 0
@@ -205,7 +206,7 @@ fn is_about(percent: Percent, part: Int, whole: Int) -> Bool {
 
 type FewPresses = Int where 1 <= it <= 4
 
-test "the rules hold through any shift" (
+test "the rules hold through any run" (
   presses: FewPresses,
   seed: u64,
   crashes: u8,
@@ -214,7 +215,7 @@ test "the rules hold through any shift" (
   delay_seconds: u8,
 ) {
   max_delay = Int(delay_seconds) * 1s
-  _ = check_shift(Plan { presses, seed, shift_length: 10m, crashes, loss, repeat, max_delay })
+  _ = check_run(Plan { presses, seed, shift_length: 10m, crashes, loss, repeat, max_delay })
 }
 
 // Intervals run from less than a save's time to more than the longest downtime.
@@ -226,11 +227,11 @@ test "the rules hold at any report interval, wherever the shift ends" (
 ) {
   shift_length = 1us + Int(shift_seconds) * 1s
   report_every = (1 + Int(interval)) * 300ms
-  _ = check_shift(Plan { seed, shift_length, report_every, crashes, loss: 100, max_delay: 0s })
+  _ = check_run(Plan { seed, shift_length, report_every, crashes, loss: 100, max_delay: 0s })
 }
 
 test "the rules hold at the extremes" {
-  _ = check_shift(Plan {
+  _ = check_run(Plan {
     shift_length: each(1us, 2m),
     report_every: each(200ms, 1000h),
     crashes: each(0, 60, Int.max_value()),
@@ -240,8 +241,8 @@ test "the rules hold at the extremes" {
   })
 }
 
-test "an ordinary shift has every kind of fault" {
-  simulation = check_shift(Plan {}).simulation
+test "an ordinary run has every kind of fault" {
+  simulation = check_run(Plan {}).simulation
   expect 0 < simulation.startup_crashes < simulation.crashes
   expect simulation.network.traffic.lost > 0 and simulation.network.traffic.repeated > 0
   expect summary.all_work(simulation.shop).lost > 0
@@ -249,14 +250,14 @@ test "an ordinary shift has every kind of fault" {
 
 test "the network's faults never change the final total" (seed: u64) {
   plan = Plan { seed, shift_length: 5m, crashes: 30 }
-  perfect = check_shift(Plan { ..plan, loss: 0, repeat: 0, max_delay: 0s })
-  dead = check_shift(Plan { ..plan, loss: 100, repeat: 100 })
+  perfect = check_run(Plan { ..plan, loss: 0, repeat: 0, max_delay: 0s })
+  dead = check_run(Plan { ..plan, loss: 100, repeat: 100 })
   expect perfect.simulation.shop.total_at(1) == dead.simulation.shop.total_at(1)
 }
 
-test "a shift's messages are lost, repeated and delayed as much as its plan says" {
+test "a run's messages are lost, repeated and delayed as much as its plan says" {
   (loss, repeat, max_delay) = each((20, 10, 2m), (50, 70, 10m))
-  messages = check_shift(Plan { loss, repeat, max_delay }).messages()
+  messages = check_run(Plan { loss, repeat, max_delay }).messages()
   arrived = messages.filter(message => not message.delays.is_empty())
   repeated = arrived.filter(message => message.delays.size == 2)
   expect is_about(loss, messages.size - arrived.size, messages.size)
@@ -271,18 +272,18 @@ test "a shift's messages are lost, repeated and delayed as much as its plan says
 }
 
 test "messages are still delayed after the shift" {
-  messages = check_shift(Plan { shift_length: 1us, max_delay: 1h }).messages()
+  messages = check_run(Plan { shift_length: 1us, max_delay: 1h }).messages()
   expect messages.any(message => message.delays.any(delay => delay > 30m))
 }
 
-// The deliveries that make merging hard. A shift without them would test very little.
+// The deliveries that make merging hard. A run without them would test very little.
 type Delivery = repeat | overtaken | credit_for_an_earlier_boot | missed_by_a_stopped_press
 
-test "an ordinary shift has every awkward kind of delivery" {
+test "an ordinary run has every awkward kind of delivery" {
   var senders = Map<Int, Int>(), first_of_boot = Map<Int, Int>()  // By report, and by press.
   var heard = Map<(Int, Int), Set<Int>>()  // The reports, by sender and receiver, since it booted.
   var seen = Set<Delivery>()
-  for step in check_shift(Plan {}).steps {
+  for step in check_run(Plan {}).steps {
     match (step.event, step.outcome) {
       (:boot(press), _) => heard.retain(((_, receiver), _) => receiver != press)
       (:save(press), :reported(report, is_first)) => {
@@ -309,11 +310,11 @@ test "an ordinary shift has every awkward kind of delivery" {
 }
 
 test "a crash may land a save or lose it, both during startup and after" {
-  // Even with reports this frequent, only one or two of a shift's crashes hit a save of new work.
+  // Even with reports this frequent, only one or two of a run's crashes hit a save of new work.
   plan = Plan { presses: 1, shift_length: 2h, report_every: 500ms, crashes: 200 }
   var crashes = List<Crash>()
   for seed in 1..=12 {
-    crashes.append(check_shift(Plan { ..plan, seed: u64(seed) }).crashes())
+    crashes.append(check_run(Plan { ..plan, seed: u64(seed) }).crashes())
   }
 
   for during_startup in [false, true] {
@@ -323,9 +324,9 @@ test "a crash may land a save or lose it, both during startup and after" {
 
 test "presses crash about as often as the plan says, and one boot in four crashes during startup" {
   rate = each(120, 240)
-  shift = check_shift(Plan { presses: 1, shift_length: 24h, report_every: 1h, crashes: rate })
+  run = check_run(Plan { presses: 1, shift_length: 24h, report_every: 1h, crashes: rate })
   var boots = 0, running_since: Duration? = none, running_time = 0s
-  for step in shift.steps {
+  for step in run.steps {
     match step.outcome {
       :starting(_) => boots += 1
       :reported(_, true) => running_since = step.at
@@ -334,14 +335,14 @@ test "presses crash about as often as the plan says, and one boot in four crashe
     }
   }
 
-  Simulation { crashes, startup_crashes, .. } = shift.simulation
+  Simulation { crashes, startup_crashes, .. } = run.simulation
   expect is_about(25, startup_crashes, boots)
 
   expected = running_time * rate / 1h
   expect expected * 9 / 10 <= crashes - startup_crashes <= expected * 11 / 10
 }
 
-// Runs shifts with one seed after another, for as much running time as should bring 1,000 crashes.
+// Runs a plan with one seed after another, for as much running time as should bring 1,000 crashes.
 // Returns how many there were, leaving out those during startup.
 fn crashes_in_place_of_1000(plan: Plan) -> Int {
   var crashes = 0, running_time = 0s, seed: u64 = 0
@@ -377,34 +378,33 @@ test "a running press crashes as often as the plan says, however long the shift 
 }
 
 test "a lone press settles when it comes back on, or at once if it never went off" {
-  expect check_shift(Plan { presses: 1, shift_length: 1m, crashes: 0 }).simulation.settling_time()
+  expect check_run(Plan { presses: 1, shift_length: 1m, crashes: 0 }).simulation.settling_time()
     == 0s
 
   // It crashes as it boots, and stays off for longer than the shift.
   plan = Plan { presses: 1, shift_length: 1s, crashes: Int.max_value() }
-  expect check_shift(plan).simulation.settling_time() >= 4s
+  expect check_run(plan).simulation.settling_time() >= 4s
 }
 
 test "events still happen, and the presses agree, once simulated time has run out" {
   forever = Duration.from_ms(Int.max_value())
   (report_every, max_delay) = each((forever, 0s), (30s, forever), (forever, forever))
-  _ = check_shift(Plan { shift_length: 2m, report_every, max_delay, crashes: 30, repeat: 100 })
+  _ = check_run(Plan { shift_length: 2m, report_every, max_delay, crashes: 30, repeat: 100 })
 }
 
 test "the seed decides both the work and the network's luck" {
-  shifts = [u64(1), 1, 2].map(seed => check_shift(Plan { seed, shift_length: 1m, crashes: 0 }))
-  expect shifts[0].steps == shifts[1].steps
+  runs = [u64(1), 1, 2].map(seed => check_run(Plan { seed, shift_length: 1m, crashes: 0 }))
+  expect runs[0].steps == runs[1].steps
 
-  first_garments =
-    shifts.map(shift => shift.steps.first_where(step => step.event is :garment(_))?.at)
+  first_garments = runs.map(run => run.steps.first_where(step => step.event is :garment(_))?.at)
   expect first_garments[0] != first_garments[2]
-  expect shifts[0].messages()[0].delays != shifts[2].messages()[0].delays
+  expect runs[0].messages()[0].delays != runs[2].messages()[0].delays
 }
 
-// Runs some shifts, and checks their closes and figures too. Returns the outcome of each close.
-fn check_shifts(plan: Plan) -> List<Outcome> {
+// Checks a run as `check_run` does, and its closes and figures too. Returns each close's outcome.
+fn check_closes(plan: Plan) -> List<Outcome> {
   shifts = plan.shifts else panic("the plan has no shifts to close")
-  steps = check_shift(plan).steps
+  steps = check_run(plan).steps
   var replay = Shop.new(plan.presses), now = 0s
   var in_shift = Map<Int, Int>()    // By press, as far as the outcomes tell.
   var kept = Map<Int, List<Int>>()  // By press, the shift of each garment that hasn't been lost.
@@ -473,19 +473,19 @@ test "every shift is closed on time, and ends final and right at every press" (
 ) {
   shift_length = 1us + Int(shift_seconds) * 1s
   max_delay = Int(delay_seconds) * 1s
-  _ = check_shifts(Plan { presses, seed, shift_length, shifts, crashes, loss, max_delay })
+  _ = check_closes(Plan { presses, seed, shift_length, shifts, crashes, loss, max_delay })
 }
 
 test "shifts become final at the extremes" {
   (report_every, max_delay) =
     each((200ms, 0s), (200ms, 1m), (30s, 10h), (1000h, 0s), (1000h, 1000h))
   (shift_length, crashes, loss) = (each(1us, 1m), each(0, 60, Int.max_value()), each(0, 100))
-  _ = check_shifts(Plan { shift_length, shifts: 3, report_every, max_delay, crashes, loss })
+  _ = check_closes(Plan { shift_length, shifts: 3, report_every, max_delay, crashes, loss })
 }
 
 test "shifts become final once simulated time has run out" {
   forever = Duration.from_ms(Int.max_value())
-  _ = check_shifts(Plan {
+  _ = check_closes(Plan {
     shift_length: 1m,
     shifts: 2,
     report_every: forever,
@@ -495,7 +495,7 @@ test "shifts become final once simulated time has run out" {
 }
 
 test "the supervisor retries closes that are refused, and those that are forgotten" {
-  closes = check_shifts(Plan { shift_length: 1m, shifts: 30, crashes: 60 })
+  closes = check_closes(Plan { shift_length: 1m, shifts: 30, crashes: 60 })
   expect closes.any(outcome => outcome is :closing(:behind(_)))
   expect closes.count(outcome => outcome is :closing(:moved(_))) > 30
 }
@@ -503,7 +503,7 @@ test "the supervisor retries closes that are refused, and those that are forgott
 test "closing shifts doesn't alter the work or the crashes" (seed: u64) {
   plan = Plan { seed, shift_length: 6m, crashes: 30 }
   [whole, split] = [plan, Plan { ..plan, shift_length: 2m, shifts: 3 }].map(each_plan => {
-    check_shift(each_plan).steps.filter(step => step.event is :garment(_) | :crash(_, _))
+    check_run(each_plan).steps.filter(step => step.event is :garment(_) | :crash(_, _))
   }) else panic("there are two plans")
 
   expect whole == split

@@ -4,6 +4,7 @@ part proofs/sums
 // One run of one press, from a start to the next crash.
 pub data Boot { press: Int, epoch: Int }
 
+// A shift's number.
 pub type Shift = Int where it >= 1
 
 // A boot has a counter of its own for each shift.

@@ -3,7 +3,7 @@ import server/scenarios { CommandResult, run_command }
 import ../main { with_command }
 
 // simulation.tests checks each of this run's figures against its events.
-test "the default shift prints what README.md shows" with scenarios {
+test "the default run prints what README.md shows" with scenarios {
   expected = """
     Messages: 5676 sent, 1147 lost, 458 repeated.
     Crashes: 75, including 22 during startup.
@@ -22,7 +22,7 @@ test "the default shift prints what README.md shows" with scenarios {
   })
 }
 
-test "a shift with many presses and long delays" with scenarios {
+test "a run with many presses and long delays" with scenarios {
   expected = """
     Messages: 125488 sent, 24837 lost, 10134 repeated.
     Crashes: 222, including 54 during startup.
@@ -86,7 +86,7 @@ test "shifts that are too short for any work are still closed, and become final"
   })
 }
 
-test "the fault figures are those of the shift's trace" with scenarios {
+test "the fault figures are those of the run's trace" with scenarios {
   options = "--presses 2 --seed {each(1..=3)} --shift 10m --crashes 30 --loss 50 --repeat 25"
   with_command(() => {
     trace = run_command("trace {options}").stdout.lines()
@@ -179,7 +179,7 @@ test "a trace goes on after the last close, until every press has heard of every
   })
 }
 
-test "playing a shift's trace ends as the shift does" with scenarios {
+test "playing a run's trace ends as the run does" with scenarios {
   options = "--seed {each(1..=3)} --shift 5m --crashes 30{each("", " --shifts 3")}"
   with_command(() => {
     simulated = run_command("simulate {options}")

@@ -1,5 +1,5 @@
 #!/bin/sh
-# Runs the built program through whole shifts, which are too long for the ordinary tests.
+# Runs the built program on plans and scripts that are too long for the ordinary tests.
 set -e
 
 # `simulate` exits with 1 unless every press ends on the garments pressed, less those lost.
