@@ -2,7 +2,7 @@
 import ../press { Figure }
 import ../shop { Event, Shop }
 import ../summary
-import ./model { Model }
+import ./model { Model, ModelPress }
 
 type PressNumber = Int where 1 <= it <= 3
 type ShiftToClose = Int where 1 <= it <= 3
@@ -46,6 +46,7 @@ type Trial {
   shop: Shop = Shop.new(3),
   model: Model = Model {},
   finals: Map<Int, Figure> = Map(),  // By shift, the first figure that any press showed as final.
+  checks_readings: Bool = true,
 }
 
 // Compares each event's outcome, and then all that every press shows.
@@ -53,17 +54,20 @@ fn Trial.play(edit self, actions: [Action]) {
   for action in actions {
     for event in action.events(@model.reports.size) {
       expect (some(@shop.apply(event)) catch _ { none }) == @model.apply(event)
-      for number in 1..=3 { @check_display(number) }
+      for number in 1..=3 {
+        ModelPress { is_on, known, .. } = @model.presses[number - 1]
+        total = @shop.total_at(number)
+        expect total == if is_on { some(known.tickets.size) } else { none }
+        if @checks_readings { @check_readings(number, total else 0) }
+      }
+
       for shift, figure in @finals { expect figure == @model.right_figure(shift) }
     }
   }
 }
 
-// Checks a press's total and its reading of every shift, and adds any final figure to those seen.
-fn Trial.check_display(edit self, number: Int) {
-  press = @model.presses[number - 1]
-  expect @shop.total_at(number) == if press.is_on { some(press.known.tickets.size) } else { none }
-
+// Checks what a press reads of every shift, and adds any final figure to those seen.
+fn Trial.check_readings(edit self, number: Int, shown_total: Int) {
   var total = 0, final_figures = List<Int>()
   for shift in 1..=4 {
     outcome = @shop.apply(:read(shift, number))
@@ -79,12 +83,12 @@ fn Trial.check_display(edit self, number: Int) {
     }
   }
 
-  expect total == (@shop.total_at(number) else 0)
+  expect total == shown_total
   expect @shop.final_figures_at(number) == final_figures
 }
 
-// Lets messages flow again, and expects the right total at every press. The model doesn't hear
-// these reports, so this ends the trial.
+// Lets messages flow again, and expects the right total at every press. This ends the trial, since
+// the model doesn't hear those reports.
 fn Trial.check_agreement(edit self) {
   @shop.exchange_reports()
   (pressed, lost) = (@model.garments.size, @model.lost_tickets.size)
@@ -95,7 +99,8 @@ fn Trial.check_agreement(edit self) {
 test "outcomes and totals match a model that tracks each garment, and agree once reports flow" (
   bursts: List<List<Action>>,
 ) {
-  var trial = Trial {}
+  // These histories are long, and reading every shift would leave time for far fewer of them.
+  var trial = Trial { checks_readings: false }
   for actions in bursts { trial.play(actions) }
   trial.check_agreement()
 }
