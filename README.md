@@ -1,13 +1,21 @@
 # Restart-safe press count merger
 
-Laundry presses count the garments that they finish and trade reports, so that a supervisor can read
-the shop's total, or a shift's final count, at any of them. This program holds the rules that each
-press follows, and runs them on a simulated network that loses, delays and repeats messages while
-presses crash and restart.
+In a commercial laundry, each press counts the garments that it finishes. The presses trade reports,
+so that a supervisor can read the shop's total, or a shift's final count, at any of them. That total
+has to come out right even though messages are lost, delayed and repeated, and presses crash.
 
-## Running it
+This program holds the rules that each press follows. It runs them on a simulated network with all
+of those faults, or on a script of events that you write.
 
-Build it with `stet build`, which writes tmp/main. Then simulate an eight-hour shift:
+The main idea is that a press numbers its boots. That number is called an *epoch*, and is kept in
+storage that survives a crash. Each boot counts from zero under its own epoch, and a report gives
+the running count for every press and epoch. So a press can tell new work from work that it has
+already heard of.
+
+## Simulating a shop
+
+Build the program with `stet build`, which writes tmp/main. Then simulate three presses for an
+eight-hour shift:
 
     $ tmp/main simulate
     Messages: 5676 sent, 1147 lost, 458 repeated.
@@ -22,12 +30,70 @@ Build it with `stet build`, which writes tmp/main. Then simulate an eight-hour s
     Every press shows 5538.
     The totals settled 79s after the shift.
 
-`trace` takes the same options, and prints every event as a script. `play` runs a script, whether
-it's one of those or your own. `tmp/main simulate --help` lists the options.
+Each row gives a press's latest saved epoch, the garments that it pressed, how many of those it lost
+in crashes, and the shop's total as that press shows it. All three end on 5538, which is the 5600
+garments that were pressed, less the 62 that crashes wiped out before they were saved.
+
+Options change the shop and its faults, and `tmp/main simulate --help` lists them. `trace` takes the
+same options, and prints every event as a script that `play` can run.
 
     tmp/main simulate --presses 8 --seed 5 --crashes 20 --loss 90 --max-delay 10m
     tmp/main trace --presses 4 --shift 5m | tmp/main play --presses 4
-    tmp/main play examples/late-report.txt --presses 2
+
+The exit code is 2 for a bad option or script, and 1 if a simulation ends on a wrong total or
+final figure.
+
+## Playing a script
+
+A script has one event on each line. This one is examples/crash.txt:
+
+    # Two presses start.
+    boot 1
+    save 1
+    boot 2
+    save 2
+
+    # Press 1 saves and reports two garments. It crashes with a third unsaved, and starts again.
+    garment 1
+    garment 1
+    tick 1
+    save 1
+    garment 1
+    crash 1
+    boot 1
+    save 1
+
+    # The report from before the crash reaches press 2 late, and twice.
+    deliver 3 to 2
+    deliver 3 to 2
+
+`play` prints what came of each event, and then the summary:
+
+    $ tmp/main play examples/crash.txt --presses 2
+    boot 1               # saving epoch 1
+    save 1               # running, and sends report 1
+    boot 2               # saving epoch 1
+    save 2               # running, and sends report 2
+    garment 1            # counted
+    garment 1            # counted
+    tick 1               # saving its counts
+    save 1               # sends report 3
+    garment 1            # counted
+    crash 1              # loses 1 unsaved
+    boot 1               # saving epoch 2
+    save 1               # running, and sends report 4
+    deliver 3 to 2       # adds 2
+    deliver 3 to 2       # adds nothing
+
+    press  epoch  pressed  lost  shows
+        1      2        3     1      2
+        2      1        0     0      2
+
+    Garments: 3 pressed, 1 lost in crashes.
+    Every press shows 2.
+
+`play` reads standard input if you name no file. examples/late-report.txt is a longer script for two
+presses.
 
 | A script's line | What happens |
 |-|-|
@@ -44,9 +110,6 @@ it's one of those or your own. `tmp/main simulate --help` lists the options.
 
 A `#` begins a comment. An LF, a CR LF and a bare CR each end one line, and its comment, in any
 mixture.
-
-The exit code is 2 for a bad option or script, and 1 if a simulation ends on a wrong total or
-final figure.
 
 ## What a press does
 
@@ -67,15 +130,6 @@ In a simulation, a garment takes 5 to 25 seconds and a save up to half a second,
 stays off for 5 to 60 seconds. A running press is as likely to crash at one moment as at another.
 Unless `--crashes` is 0, one boot in four also crashes during startup. When the last shift ends,
 work, crashes and message loss stop, while delays and repeats go on.
-
-Old epochs are kept forever, so reports grow with each boot and shift that has any work. A run
-that's twice as long takes about four times as long to simulate, and twice the presses take eight
-times. A press also keeps eight bytes for each garment until its next save begins.
-
-**A long script needs its `expire` lines,** since `play` keeps each report until it expires.
-`trace --shift 168h` has 1,317 boots, and plays in under 30 MB, but takes 1.8 GB without those
-lines. That memory grows as the number of reports times the number of boots, so twice the length or
-twice the presses take four times as much. Even 42 hours take 120 MB.
 
 ## Taking back a garment
 
@@ -139,12 +193,23 @@ waiting until it's back. With the default faults, it typically takes about three
 each as it ends, and retries a refused or forgotten close. The run goes on until all are final at
 every press. Once any close has moved a press, the summary has a row for each shift up to the
 highest such close, even if a crash has forgotten it, with a `-` unless every press shows its figure
-as final. `simulate --shifts 3` prints:
+as final. The summary of `tmp/main simulate --shifts 3` includes this table:
 
     shift  pressed  lost  final
         1     5606    62   5544
         2     5643    53   5590
         3     5565    52   5513
+
+## Time and memory
+
+Old epochs are kept forever, so reports grow with each boot and shift that has any work. A run
+that's twice as long takes about four times as long to simulate, and twice the presses take eight
+times. A press also keeps eight bytes for each garment until its next save begins.
+
+**A long script needs its `expire` lines,** since `play` keeps each report until it expires.
+`trace --shift 168h` has 1,317 boots, and plays in under 30 MB, but takes 1.8 GB without those
+lines. That memory grows as the number of reports times the number of boots, so twice the length or
+twice the presses take four times as much. Even 42 hours take 120 MB.
 
 ## What's proved, and what's tested
 

@@ -3,9 +3,40 @@ import server/scenarios { CommandResult, run_command }
 import ../main { check_play, refusal, with_command }
 import ../script
 
+const crash: [u8] = embed "../../examples/crash.txt"
 const late_report: [u8] = embed "../../examples/late-report.txt"
 
-test "the example script" with scenarios {
+test "README.md's script prints what it shows" with scenarios {
+  expected = """
+    boot 1               # saving epoch 1
+    save 1               # running, and sends report 1
+    boot 2               # saving epoch 1
+    save 2               # running, and sends report 2
+    garment 1            # counted
+    garment 1            # counted
+    tick 1               # saving its counts
+    save 1               # sends report 3
+    garment 1            # counted
+    crash 1              # loses 1 unsaved
+    boot 1               # saving epoch 2
+    save 1               # running, and sends report 4
+    deliver 3 to 2       # adds 2
+    deliver 3 to 2       # adds nothing
+
+    press  epoch  pressed  lost  shows
+        1      2        3     1      2
+        2      1        0     0      2
+
+    Garments: 3 pressed, 1 lost in crashes.
+    Every press shows 2.
+    """
+  with_command(() => {
+    scenarios.write_file("script", crash)
+    expect run_command("play script --presses 2") == CommandResult { stdout: "{expected}\n" }
+  })
+}
+
+test "the example of a late report" with scenarios {
   expected = """
     boot 1               # saving epoch 1
     garment 1            # not pressed, since the press isn't running
