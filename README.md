@@ -213,64 +213,74 @@ twice the presses take four times as much. Even 42 hours take 120 MB.
 
 ## What's proved, and what's tested
 
-Proved, for any number of presses and any order of boots, garments, undos, saves, crashes,
+In short, it's proved that no press shows too much, that the presses agree on the right total once
+reports get through, and that a final figure is right for good. It's only tested that the simulation
+gets those reports through in time, and that the command reads and prints what it should.
+
+### Proved
+
+The proofs cover any number of presses, and any order of boots, garments, undos, saves, crashes,
 deliveries and closes. The *right total* is the garments that the shop has pressed, less those lost
 in crashes. A garment that was taken back is neither pressed nor lost.
 
-Counting and crashes:
+**No garment is counted twice.**
 
 - A press that's on shows the sum of its counts, which is never more than the right total.
-- A press only counts under an epoch that it has saved, and that no earlier boot counted under.
-  From its boot until that save completes, it takes no garment and hears no report.
-- Storage only changes when a save completes, or gets through just as its press crashes. Only a
-  completed save sends a report.
+- A press only counts under an epoch that it has saved, and that no earlier boot counted under. From
+  its boot until that save completes, it takes no garment and hears no report.
 - No report lowers a count. A running press credits any higher count, whichever boot or shift it's
   for, and its total rises by just that much. So a repeated or stale report adds nothing, unless it
   brings back counts that a crash made the press forget.
-- A crash loses just the garments of that press's current boot that aren't in its storage. It leaves
-  the other presses and the reports in the network as they were. Nothing else loses a garment.
-- Reported work is never lost. It stays in the storage of the press that did it.
 
-Agreeing on a total:
+**A crash loses only unsaved work.**
 
-- Presses that have saved their own work, and heard all that the others have saved, have one total.
-- Once garments, undos and crashes stop, a press shows the right total when it has merged a fresh
-  report from each of the others. A report is *fresh* if its save began after they stopped. The
-  order doesn't matter, and nor do other boots, saves or lost, late or repeated reports.
+- It loses just the garments of that press's current boot that aren't in its storage, and leaves the
+  other presses and the reports in the network as they were. Nothing else loses a garment.
+- Storage only changes when a save completes, or gets through just as its press crashes.
+- Only a completed save sends a report, and reported work stays in the storage of the press that did
+  it.
+
+**The presses agree once work stops and reports get through.** A report is *fresh* if its save began
+after garments, undos and crashes stopped.
+
+- A press shows the right total when it has merged a fresh report from each of the others. The order
+  doesn't matter, and nor do other boots, saves or lost, late or repeated reports.
 - From any state, switching every press on and getting one fresh report from each to all the others
   leaves every press showing the right total.
+- Even before then, presses that have saved their own work, and heard all that the others have
+  saved, show the same total.
 
-Shifts:
+**Each garment counts in one shift.**
 
-- A garment counts in just the shift that its press is in, and a press's shifts add up to its total.
+- It counts in the shift that its press is in, and a press's shifts add up to its total.
 - A press only changes shift by a close of the shift that it's running in, by a report from a later
   one, or by booting into its saved one. A close begins no save, and a read changes nothing.
-- A shift reads as final exactly when the press knows that every press has saved in a later one.
-- A figure shown as final is the garments counted in that shift, less those lost, and so is each
-  press's share. Whatever happens next, it stays right, and no press shows another final figure.
 - Once a press reads a shift as final, or as waiting only for others, it never counts into that
   shift again, whatever crashes follow.
+
+**A final figure is right for good.**
+
+- A shift reads as final exactly when the press knows that every press has saved in a later one.
+- That figure is the garments counted in the shift, less those lost, and so is each press's share.
+  Whatever happens next, it stays right, and no press shows another final figure.
 - Once garments, undos and crashes stop, two rounds of reports make a shift whose close was saved
   final at every press. In a *round*, each press begins a new save, and all the others merge its
-  report. Within a round, the order doesn't matter.
+  report, in any order.
 
-Undos:
+**An undo takes back one garment at most,** and never one that another press counted.
 
-- An undo takes back one garment at most, and never one that another press counted. It begins no
-  save and sends no report.
 - It takes one exactly when the press is running, and still has a garment that it counted since its
   latest save began. That comes off the latest shift to have one. Otherwise nothing changes.
+- It begins no save and sends no report.
 - Counting a garment and taking it back, with no event between, leaves every press's total and every
   reading as it was, and so too the garments pressed and lost in each boot and shift.
 
-Every event:
+**The shop takes every event that can happen.**
 
-- The shop refuses only an event that can't happen, such as booting a press that's on, and is then
-  unchanged.
-- No event panics, and nor does reading a press's total or a shift, unless a count overflows 64
-  bits.
+- It refuses any other, such as booting a press that's on, and is then unchanged.
+- No event panics, and nor does reading a total or a shift, unless a count overflows 64 bits.
 
-Where the proofs stop:
+### Where the proofs stop
 
 - They cover the presses and the shop, and not the simulation that drives them. They have no clock.
 - They take it that a save lands whole or not at all, and that storage and reports aren't damaged.
@@ -279,33 +289,58 @@ Where the proofs stop:
 - That a figure becomes final is only proved for a shop whose work has stopped, and not while the
   next shift is at work. Any figure that's shown as final is proved right either way.
 
-Only tested:
+### Only tested
 
-- That the schedule gets fresh reports through. Within 61 seconds, one report interval and the
-  longest delay after the last shift, every press shows the right total. Within 61 seconds and two
-  rounds of reports, every shift is final at every press.
-- That the supervisor closes each shift on time, and retries refused and forgotten closes.
-- The order of presses in a reading, and the figures in the summary's tables.
-- The 31-second limit on what a crash loses, and the simulation's other times.
-- That a shift has the faults that its options ask for: lost, late, reordered and repeated messages,
-  and crashes that land or lose a save, both during startup and after. Crashes come at the rate
-  that's asked for, in short shifts and long ones.
-- That the message and crash figures match a shift's events, and the settling time its displays.
-- That outcomes, totals and readings match a model which tracks each garment by itself.
-- That a script plays the same with any mixture of line ends.
-- The command line, reading scripts, all that's printed, and that those parts don't panic.
-- That long delays, many presses, lost messages and crashes don't make merges much slower than plain
-  hash maps would be. test/speed.stet times the two side by side.
+- The schedule gets fresh reports through. Within 61 seconds, one report interval and the longest
+  delay after the last shift, every press shows the right total. Within 61 seconds and two rounds of
+  reports, every shift is final at every press.
+- A crash loses at most 31 seconds' work by default, and the simulation keeps to its other times.
+- The supervisor closes each shift on time, and retries refused and forgotten closes.
+- A run has the faults that its options ask for: lost, late, reordered and repeated messages, and
+  crashes that land or lose a save, both during startup and after. Crashes come at the rate that's
+  asked for, in short shifts and long ones.
+- The message and crash figures match a run's events, and the settling time matches its displays.
+- Outcomes, totals and readings match a model that tracks each garment by itself.
+- A reading lists the presses in order, and the summary's tables have the right figures.
+- The command reads its options and scripts, and prints its answers, correctly and without a panic.
+  A script plays the same with any mixture of line ends.
+- Long delays, many presses, lost messages and crashes don't make merges much slower than plain hash
+  maps would be.
 
-Checked at run time: `simulate` checks that every press ends on the right total, and with `--shifts`
-on the right final figures. Those checks are proved to pass no wrong one. The program would stop if
-a count overflowed 64 bits, or if the simulation scheduled an event that can't happen.
+### Checked at run time
+
+`simulate` checks that every press ends on the right total, and with `--shifts` on the right final
+figures. Those checks are proved to pass no wrong one. The program would stop if a count overflowed
+64 bits, or if the simulation scheduled an event that can't happen.
 
 ## The code
 
-src/press.stet, src/tally.stet and src/saved_shifts.stet are the node. src/shop.stet joins presses
-to their storage and their reports, and has the claims about the whole shop and each event.
-src/agreement.stet proves that fresh reports bring agreement, src/figures.stet that final figures
-are right and saved closes hold, src/finality.stet that final figures come, and src/undoing.stet
-that a garment taken back leaves no trace. src/simulation.stet, src/supervisor.stet and
-src/network.stet choose a shop's events at random, and src/script.stet reads them from text.
+`stet prove --thorough` checks the proofs, and `stet test --thorough --scripts` runs all the tests.
+NOTES.md lists the rules that a change has to keep.
+
+| In src/ | What it holds |
+|-|-|
+| press.stet, tally.stet, saved_shifts.stet | These are the rules that one press follows. Start at `Tally.merge`. |
+| shop.stet | It joins presses to their storage and reports. `Shop.apply` runs every event. |
+| shop/events.stet | It gives each event's promises, and then its code. |
+| shop/displays.stet | It works out the totals and figures that a press shows. |
+| shop/invariant.stet | It defines the terms in the claims that always hold of a shop. |
+| simulation.stet, network.stet, supervisor.stet | These choose a shop's events at random. |
+| main.stet, script.stet, summary.stet | These are the command, its scripts and its summary. |
+
+The program never runs the code in src/proofs/.
+
+| In src/proofs/ | What it proves |
+|-|-|
+| news.stet, rounds.stet, lulls.stet | Fresh reports pass on each press's work and shift, in one fixed order and in any. |
+| agreement.stet | So the presses agree on the right total. |
+| finality.stet | So a saved close becomes final. |
+| figures.stet | Final figures are right, safe closes hold, and shifts add up. |
+| undoing.stet | A garment that's taken back straight away leaves no trace. |
+| sums.stet | What holds for each count also holds for a total. |
+
+A module's tests are beside it, in a .tests file. src/commands/ tests the whole command, a subject
+in each file, with the helpers in src/main.tests. src/shop/histories.tests compares a shop with the
+model in src/shop/model.tests. The scripts in test/ run the built program on long inputs, and time a
+shop beside plain hash maps. The model and that plain shop must stay apart from the code that they
+check. The proofs/ folder at the top only holds searches that the prover has saved.
