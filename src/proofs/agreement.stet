@@ -41,8 +41,7 @@ pub proof fn hearing_stored_work_gives_one_total(shop: Shop, first: Int, second:
   }
 }
 
-// Once every press has stored its work, there's no more to hear, and so that total is the right
-// one.
+// Once every press has stored its work, there's no more to hear, so that total is the right one.
 pub proof fn stored_work_is_then_all_work(shop: Shop, number: Int) {
   require every owner, _ in shop.stations { shop.has_stored(owner) }
 

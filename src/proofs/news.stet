@@ -29,8 +29,7 @@ pub spec fn Shop.shift_at(self, number: Int) -> Int {
   if @stations.get(number) is some(station) { station.shift() } else { 1 }
 }
 
-// Whether a record has all of its sender's work, and tells of its save in this shift or a later
-// one.
+// Whether a record has all of its sender's work, and tells of its save in this shift or later.
 spec fn Shop.is_news(self, record: Record, sender: Int, shift: Int) -> Bool {
   @is_complete(record.tally, sender)
     and record.shift >= shift
@@ -43,8 +42,7 @@ spec fn Shop.has_news(self, listener: Int, sender: Int, shift: Int) -> Bool {
 }
 
 // Whether the shop has the same presses, garments and losses as it had earlier, and no press has
-// forgotten any work, shift or save that it knew of. Only a garment, an undo or a crash breaks
-// this.
+// forgotten any work, shift or save that it knew of. Only a garment, undo or crash breaks this.
 spec fn Shop.has_only_learned_since(self, earlier: Shop) -> Bool {
   identical(@pressed, earlier.pressed)
     and identical(@lost, earlier.lost)

@@ -1,6 +1,5 @@
 // A slow model of a shop of three presses, with no counter for each boot. Each garment has a
-// ticket, and presses trade sets of tickets. It shares the shop's types, and must share none of its
-// code.
+// ticket, and presses trade sets of tickets. It must share only types with the shop, and no code.
 import ../press { Figure, Reading, Undoing }
 import ../shop { Event, Outcome }
 import ../tally { Shift }
