@@ -54,13 +54,6 @@ proof fn safe_close_is_saved(shop: Shop, number: Int, shift: Shift) {
   claim if shop.reading_at(number, shift) is some(reading) and shows_safe_close(reading, number) {
     stored_shift(number, shop.stations) > shift
   }
-
-  if shop.stations.get(number)?.press is some(press)
-      and shop.reading_at(number, shift) returns some(reading) {
-    presses = shop.stations.keys()
-    prove presses.has(number)
-    prove tells_of(reading, press, shift, presses)
-  }
 }
 
 // Applies events in any order, and skips those that can't happen. The program never calls this.

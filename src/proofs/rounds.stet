@@ -62,7 +62,7 @@ fn Shop.report_to_all(edit self, sender: Int) {
   numbers = @stations.keys()
   for done, receiver in numbers {
     invariant @has_only_learned_since(old self) and @is_all_idle()
-    invariant @carries(report, sender, shift)
+    invariant @carries(report, sender, shift)  // A delivery leaves the report for the next press.
     invariant @has_stored(sender) and @has_news(sender, sender, shift)
     invariant every earlier in numbers[..done] { @has_news(earlier, sender, shift) }
 
